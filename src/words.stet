@@ -1,0 +1,84 @@
+// Splits text into words. Mail and queries both go through here, so they agree on what a word is.
+import unicode
+
+const ascii_separators = ascii_set_where(c => c < 0x80 and not c.is_letter() and not c.is_digit())
+const ascii_word_bytes = ascii_set_where(c => c.is_letter() or c.is_digit())
+
+// What a character does in a word.
+type Role =
+  | letter      // begins or continues a word
+  | mark        // belongs to the character before it, as an accent does
+  | whole_word  // is a word by itself, since its script has no spaces
+  | invisible   // is left out, as a soft hyphen is
+  | separator
+
+fn role_of(c: Char) -> Role {
+  if unicode.is_default_ignorable(c) { return :invisible }
+
+  match unicode.category(c) {
+    :nonspacing_mark | :spacing_mark => :mark
+    :uppercase_letter | :lowercase_letter | :titlecase_letter | :decimal_number => :letter
+    :modifier_letter | :other_letter | :letter_number => if is_written_without_spaces(c) {
+      :whole_word
+    } else {
+      :letter
+    }
+    else => :separator
+  }
+}
+
+fn is_written_without_spaces(c: Char) -> Bool {
+  // The long vowel sign is used by both kinds of kana, so Unicode gives it no script.
+  c == 'ー' or unicode.script(c) is :han | :hiragana | :katakana | :thai | :lao | :khmer | :myanmar
+}
+
+// Calls `found` with each word of `text`, in order and without case.
+pub fn each_word(text: Str, found: fn(Str)) {
+  var word = "", at = text.bytes.skip(0, ascii_separators)
+  while at < text.size {
+    var end = text.bytes.skip(at, ascii_word_bytes)
+    if end == text.size or text[end] < 0x80 {
+      // Most mail is ASCII, which needs no tables and no allocation.
+      word.clear()
+      for c in text[at..end].chars { word.push_char(c.lower_ascii()) }
+      found(word)
+    } else {
+      while end < text.size and not ascii_separators.has(text[end]) { end += 1 }
+      each_unicode_word(text[at..end], found)
+    }
+
+    at = text.bytes.skip(end, ascii_separators)
+  }
+}
+
+fn each_unicode_word(text: Str, found: fn(Str)) {
+  var word = "", is_whole = false
+  for c in text.chars {
+    role = role_of(c)
+    ends_word = role is :separator | :whole_word or (role is :letter and is_whole)
+    if ends_word and not word.is_empty() {
+      found(folded(word))
+      word.clear()
+    }
+
+    match role {
+      :letter | :whole_word => {
+        word.push_char(c)
+        is_whole = role is :whole_word
+      }
+      :mark => if not word.is_empty() { word.push_char(c) }
+      :invisible | :separator => {}
+    }
+  }
+
+  if not word.is_empty() { found(folded(word)) }
+}
+
+// Gives one spelling to words that differ only in case, or in how their characters are encoded.
+fn folded(word: Str) -> Text { unicode.nfkc(unicode.fold_full(unicode.nfkc(word))) }
+
+pub fn split(text: Str) -> List<Text> {
+  var words = List<Text>()
+  each_word(text, word => words.push(word))
+  words
+}

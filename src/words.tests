@@ -1,0 +1,26 @@
+test "punctuation separates words, and case is dropped" {
+  expect split("Re: Lunch, at 12?") == ["re", "lunch", "at", "12"]
+  expect split("Ann.Lee@example.com") == ["ann", "lee", "example", "com"]
+  expect split("it’s Acme™—now") == ["it", "s", "acme", "now"]
+  expect split(" … ").is_empty()
+  expect split("").is_empty()
+}
+
+test "a word has one spelling, however it's encoded" {
+  expect split("CAFÉ cafe\u{301} cafe") == ["café", "café", "cafe"]
+  expect split("Straße STRASSE") == ["strasse", "strasse"]
+  expect split("ΟΔΟΣ οδος") == ["οδοσ", "οδοσ"]
+  expect split("ﬁle Ｆｉｌｅ fi\u{ad}le") == ["file", "file", "file"]
+}
+
+test "each character of a script without spaces is a word" {
+  expect split("東京タワー2F") == ["東", "京", "タ", "ワ", "ー", "2f"]
+  expect split("か\u{3099}が") == ["が", "が"]
+  expect split("안녕 하세요") == ["안녕", "하세요"]
+}
+
+test "the shortcut for ASCII finds the same words" (text: Text) {
+  var expected = List<Text>()
+  each_unicode_word(text, word => expected.push(word))
+  expect split(text) == expected
+}
