@@ -1,0 +1,117 @@
+// Decodes one message into the text that can be searched.
+import html
+import system
+import zone
+import extra/mime
+import html/appearance
+
+// The places that a query can name.
+pub table Field | header: Str? {
+  subject       | "Subject"
+  from          | "From"
+  sender        | "Sender"
+  reply_to      | "Reply-To"
+  to            | "To"
+  cc            | "Cc"
+  bcc           | "Bcc"
+  body          | none
+}
+
+// One header's value or one part's text. A phrase never runs from one passage into another.
+pub data Passage { field: Field, text: Text }
+
+// What a search prints about a message.
+pub data Summary { date: Moment?, sender: Text, subject: Text }
+
+pub data Decoded { summary: Summary, passages: List<Passage> }
+
+// The default limits on a header's size and on the number of parts would leave words out.
+const limits = mime.Limits { max_header_bytes: system.no_limit, max_parts: system.no_limit }
+
+// `received_at` is the date on the separator line, for a message that has none of its own.
+pub fn decode(bytes: [u8], received_at: Moment?) -> Decoded {
+  // A malformed message is still worth finding, so this takes whatever could be read.
+  (message, _) = mime.parse(bytes, limits)
+  var passages = header_passages(message.headers)
+  add_text_parts(edit passages, message, 0)
+  summary = Summary {
+    date: date_of(message.headers) else received_at,
+    sender: message.headers.get_text("From") else "",
+    subject: message.headers.get_text("Subject") else "",
+  }
+
+  Decoded { summary, passages }
+}
+
+fn date_of(headers: mime.Headers) -> Moment? {
+  written = try zone.parse_email_date(try headers.get_text("Date"))
+  if written.moment() is some(moment) { return moment }
+
+  // RFC 5322 says to take an unknown zone as UTC.
+  :unique(in_utc) = written.moment_in(zone.Zone.new_utc()) else return none
+  in_utc
+}
+
+fn header_passages(headers: mime.Headers) -> List<Passage> {
+  var passages = List<Passage>()
+  for field in Field.all {
+    name = field.header else continue
+    for value in headers.get_all(name) {
+      passages.push(Passage { field, text: mime.decode_header_text(value) })
+    }
+  }
+
+  passages
+}
+
+// Adds every version of the text, and that of attached text files and messages. `depth` counts the
+// parts around this one.
+fn add_text_parts(edit passages: List<Passage>, part: mime.Part, depth: Int) {
+  kind = part.headers.content_type()
+  is_message = kind is "message/rfc822" | "message/global"
+  if is_message and part.parts is [attached] {
+    add_attached_message(edit passages, attached, depth + 1)
+  } else if not part.parts.is_empty() {
+    for inner in part.parts { add_text_parts(edit passages, inner, depth + 1) }
+  } else if is_message and depth < limits.max_depth {
+    // The parser doesn't look inside a message that has a transfer encoding.
+    bytes = part.decoded_body_lossy()
+    (attached, _) = mime.parse(bytes, limits)
+    add_attached_message(edit passages, attached, depth + 1)
+  } else if kind == "text/html" {
+    passages.push(Passage { field: :body, text: text_of_html(part.text_lossy()) })
+  } else if ["text/", "message/", "multipart/"].any(prefix => kind.starts_with(prefix)) {
+    // The last two are delivery reports, and parts that were too broken or too deep to take apart.
+    passages.push(Passage { field: :body, text: part.text_lossy() })
+  }
+}
+
+// A forwarded message's sender and subject belong to the body of the message that carries it.
+fn add_attached_message(edit passages: List<Passage>, attached: mime.Part, depth: Int) {
+  for passage in header_passages(attached.headers) {
+    passages.push(Passage { ..passage, field: :body })
+  }
+
+  add_text_parts(edit passages, attached, depth)
+}
+
+// Returns a page's text, without its tags, scripts and styles.
+fn text_of_html(page: Str) -> Text {
+  var text = "", is_code = false
+  for token in html.tokenizer(page) {
+    match token {
+      :start(tag) => {
+        is_code = tag.name is "script" | "style"
+        if appearance.separates_words(tag.name) { text.push('\n') }
+      }
+      :end(name) => {
+        is_code = false
+        if appearance.separates_words(name) { text.push('\n') }
+      }
+      :text(piece) => if not is_code { text.add(piece) }
+      :comment(_) => {}
+    }
+  }
+
+  text
+}

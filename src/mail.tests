@@ -1,0 +1,81 @@
+import codec
+import time
+import ./words
+
+// Returns each passage's field and words, as in "subject: hello there".
+fn passages_of(message: [u8]) -> List<Text> {
+  decode(message, none).passages
+    .map(each => "{each.field.name}: {words.split(each.text).join(" ")}")
+}
+
+fn multipart(kind: Str, parts: [Text]) -> Text {
+  var text = "Content-Type: multipart/{kind}; boundary={kind}\n\n"
+  for part in parts { text.add("--{kind}\n{part}\n") }
+  text + "--{kind}--\n"
+}
+
+test "the subject and the addresses are decoded, and other headers are left out" {
+  message = """
+    Received: by relay
+    From: =?utf-8?Q?Ren=C3=A9?= <rene@a.org>
+    To: ann@b.org
+    To: bob@c.org (Bob
+      Stone)
+    Subject: =?iso-8859-1?B?Y2Fm6Q==?= at noon
+
+    See you.
+    """
+  expect passages_of(message) == [
+    "subject: café at noon",
+    "from: rené rene a org",
+    "to: ann b org",
+    "to: bob c org bob stone",
+    "body: see you",
+  ]
+}
+
+test "each text part is decoded, and other parts are left out" {
+  message = multipart("mixed", [
+    multipart("alternative", [
+      "Content-Type: text/plain; charset=latin1\nContent-Transfer-Encoding: quoted-printable\n\nna=EF=\nve",
+      "Content-Type: text/html\n\n<style>p\{color:red}</style><p>one</p><p>t<b>w</b>o&amp;<br>three",
+    ]),
+    "Content-Type: image/png\n\nnot words",
+    "Content-Type: text/csv; name=a.csv\nContent-Transfer-Encoding: base64\n\n{codec.base64("x,y")}",
+  ])
+  expect passages_of(message) == ["body: naïve", "body: one two three", "body: x y"]
+}
+
+test "an attached message is part of the body" {
+  inner = "From: eve@d.org\nSubject: old news\n\nhello"
+  attached = each(
+    "Content-Type: message/rfc822\n\n{inner}",
+    "Content-Type: message/rfc822\nContent-Transfer-Encoding: base64\n\n{codec.base64(inner)}",
+  )
+  expect passages_of(multipart("mixed", [attached]))
+    == ["body: old news", "body: eve d org", "body: hello"]
+}
+
+test "broken, deep and long messages keep their words" {
+  expect passages_of("Content-Type: multipart/mixed; boundary=x\n\nlost") == ["body: lost"]
+
+  deep = "Content-Type: message/rfc822\n\n".repeat(500) + "\nbottom"
+  expect passages_of(deep).any(passage => passage.ends_with("bottom"))
+
+  many = multipart("mixed", List.filled(10_001, "\nfiller") + ["\nlast"])
+  expect passages_of(many).last() == "body: last"
+}
+
+test "the date is the message's own, or else the separator's" {
+  received = time.parse("2020-01-01T00:00:00Z")
+  expect decode("Date: Tue, 5 Mar 2024 10:00 +0200\n\n", received).summary.date
+    == time.parse("2024-03-05T08:00:00Z")
+  expect decode("Date: 5 Mar 2024 10:00\n\n", received).summary.date
+    == time.parse("2024-03-05T10:00:00Z")
+  expect decode("Date: soon\n\n", received).summary.date == received
+  expect decode("", none).summary == Summary { date: none, sender: "", subject: "" }
+}
+
+test "any bytes can be decoded" (bytes: List<u8>) {
+  for passage in decode(bytes, none).passages { _ = words.split(passage.text) }
+}
