@@ -1,0 +1,90 @@
+// Reads a mailbox file: its messages with their offsets, and the fingerprint of its bytes.
+import io
+import system
+import xxh
+import extra/mbox
+
+const chunk_bytes = 256 << 10
+
+// Another program rewrote the file while this one was reading it.
+pub data Rewritten {}
+
+// Stands for the first `size` bytes of a file.
+pub data Fingerprint { size: Size, hash: u64 }
+
+// The start of a file, as far as it has been read.
+pub type Prefix { pub readonly size: Size = 0, hash: xxh.Xxh64 }
+
+pub fn Prefix.new() -> Prefix { Prefix { hash: xxh.Xxh64.new() } }
+
+pub fn Prefix.fingerprint(self) -> Fingerprint { Fingerprint { size: @size, hash: @hash.digest() } }
+
+// Reads on to the offset `end`, or as near to it as the file still goes.
+pub fn Prefix.read_to(edit self, file: io.File, end: Size) {
+  while @next_chunk(file, end) is not none {}
+}
+
+fn Prefix.next_chunk(edit self, file: io.File, end: Size) -> List<u8>? {
+  if @size >= end { return none }
+  chunk = try file.read_exact(@size, min(chunk_bytes, end - @size))
+  @hash.add(chunk)
+  @size += chunk.size
+  chunk
+}
+
+// `offset` is where the separator line begins, and `end` is where the next one does. `bytes` are
+// the header and the body.
+pub data Message { offset: Size, end: Size, bytes: List<u8>, received_at: Moment? }
+
+// Reads the messages in a range of a file. Each byte is read once, for both the messages and the
+// fingerprint, so the two agree even if the file changes meanwhile.
+pub type Reader {
+  pub readonly prefix: Prefix,
+  start: Size,
+  end: Size,
+  first_separator: Size? = none,
+  messages: mbox.Reader,
+}
+
+// Starts where `prefix` ends, which is the start of the file or of a separator line.
+pub fn Reader.new(take prefix: Prefix, end: Size) -> Reader {
+  var messages = mbox.Reader.new()
+  messages.max_message_bytes = system.no_limit
+
+  // With Content-Length, mail that's appended could move the end of a message far before it, and a
+  // sender could make the next message part of theirs.
+  messages.trusts_content_length = false
+  start = prefix.size
+  Reader { prefix, start, end, messages }
+}
+
+pub fn Reader.next(edit self, file: io.File) -> Message? {
+  previous_end = @start + @messages.offset()
+  found = @messages.next(() => {
+    chunk_start = @prefix.size
+    chunk = @prefix.next_chunk(file, @end) else {
+      if @prefix.size < @end { fail Rewritten {} }
+      return none
+    }
+
+    // The mbox reader skips blank lines before the first "From ", and doesn't say how many.
+    if @first_separator is none and chunk.find('F') is some(at) {
+      @first_separator = chunk_start + at
+    }
+
+    chunk
+  }) catch mbox.FormatError(e) {
+    // Reading only starts further in where there was a separator a moment ago.
+    if @start > 0 { fail Rewritten {} }
+    fail e
+  }
+
+  var message = try found
+  first_separator = @first_separator else panic("a message has a separator line")
+  Message {
+    offset: max(previous_end, first_separator),
+    end: @start + @messages.offset(),
+    bytes: take message.bytes,
+    received_at: message.received_at,
+  }
+}

@@ -1,0 +1,66 @@
+import system { FakeDisk }
+
+with Fs, Disk, FileInfo, FileControl = FakeDisk.new()
+
+fn file_of(contents: Str) -> io.File {
+  Fs.files["box"] = copy contents.bytes
+  io.open("box")
+}
+
+fn messages_from(file: io.File, start: Size) -> List<Message> {
+  var prefix = Prefix.new(), messages = List<Message>()
+  prefix.read_to(file, start)
+  var reader = Reader.new(prefix, file.size())
+  while reader.next(file) is some(message) { messages.push(message) }
+  expect reader.prefix.fingerprint()
+    == Fingerprint { size: file.size(), hash: xxh.xxh64(file.read_all()) }
+  messages
+}
+
+table Line    | text: Str                                    | is_separator: Bool {
+  separator   | "From ann@a.org Tue Mar  5 10:00:00 2024\n"  | true
+  windows     | "From ann@a.org Tue Mar  5 10:00:00 2024\r\n" | true
+  thunderbird | "From - Tue Mar 05 10:00:00 2024\n"          | true
+  quoted      | ">From ann@a.org Tue Mar  5 10:00:00 2024\n" | false
+  prose       | "From here on, it's downhill.\n"             | false
+  header      | "From: Zoë <zoe@a.org>\n"                    | false
+  length      | "Content-Length: 41\n"                       | false
+  blank       | "\n"                                         | false
+  blank_crlf  | "\r\n"                                       | false
+}
+
+test "each offset is where a separator line begins" (blank_lines: u8, lines: List<Line>) {
+  var contents = "\n".repeat(blank_lines), offsets = List<Size>()
+  for line in [Line.separator] + lines {
+    if line.is_separator { offsets.push(contents.size) }
+    contents.add(line.text)
+  }
+
+  file = file_of(contents)
+  messages = messages_from(file, 0)
+  expect messages.map(message => message.offset) == offsets
+  expect messages.map(message => message.end) == offsets[1..] + [contents.size]
+  for number, offset in offsets { expect messages_from(file, offset) == messages[number..] }
+}
+
+test "offsets are exact where a separator straddles two chunks" {
+  separator = Line.separator.text
+  second = chunk_bytes - each(0, 1, 2, 5, 39, 40)
+  padding = "\n".repeat(second - separator.size)
+  expect messages_from(file_of(separator + padding + separator), 0).map(message => message.offset)
+    == [0, second]
+  expect messages_from(file_of("\n".repeat(second) + separator), 0).map(message => message.offset)
+    == [second]
+}
+
+test "an empty file has no messages, and other text is refused" {
+  expect messages_from(file_of(each("", "\n\n")), 0).is_empty()
+  expect messages_from(file_of("Dear Fred,\n" + Line.separator.text), 0) fails mbox.FormatError {}
+}
+
+test "a file that shrinks or shifts under the reader is noticed" {
+  file = file_of(Line.separator.text)
+  var reader = Reader.new(Prefix.new(), 100)
+  expect reader.next(file) fails Rewritten {}
+  expect messages_from(file, 3) fails Rewritten {}
+}
