@@ -1,0 +1,146 @@
+// Reads a query as the user types it:
+//
+//     query = group { "or" group }
+//     group = item { ["and"] item }
+//     item  = { "not" } [field ":"] ( word | '"' words '"' | "(" query ")" )
+import scan
+import ./mail { Field }
+import ./postings { Phrase }
+import ./query { Query }
+import ./words
+
+pub data BadQuery { reason: Text }
+
+const field_name_bytes = ascii_set_where(c => c.is_letter() or c == '-' or c == '_')
+
+pub fn parse(text: Str) -> Query {
+  var input = scan.new(text)
+  parsed = parse_query(edit input, Field.all) catch TooDeep {} {
+    fail BadQuery { reason: "its parentheses are nested too deeply" }
+  }
+
+  if not input.is_at_end() { fail BadQuery { reason: "a ) has no (" } }
+  parsed
+}
+
+// `fields` are where to look for a word that names no field of its own.
+fn parse_query(edit input: scan.Scanner, fields: [Field]) -> Query {
+  max_depth 500  // This only keeps the stack from overflowing.
+
+  var groups: List<Query> = [parse_group(edit input, fields)]
+  while eat_operator(edit input, "or") { groups.push(parse_group(edit input, fields)) }
+  any_of(groups)
+}
+
+fn parse_group(edit input: scan.Scanner, fields: [Field]) -> Query {
+  var wanted = List<Query>(), unwanted = List<Query>()
+  loop {
+    var is_wanted = true
+    while eat_operator(edit input, "not") { is_wanted = not is_wanted }
+    item = parse_item(edit input, fields)
+    if is_wanted { wanted.push(item) } else { unwanted.push(item) }
+
+    skip_spaces(edit input)
+    if input.peek() is none | some(')') or is_at_operator(input, "or") { break }
+    _ = eat_operator(edit input, "and")
+  }
+
+  kept: Query = if wanted.is_empty() { :everything } else { all_of(wanted) }
+  if unwanted.is_empty() { kept } else { :without(kept, any_of(unwanted)) }
+}
+
+fn parse_item(edit input: scan.Scanner, outer_fields: [Field]) -> Query {
+  fields: List<Field> = if eat_field(edit input) is some(field) {
+    [field]
+  } else {
+    copy outer_fields
+  }
+
+  skip_spaces(edit input)
+  if input.eat("(") {
+    inner = parse_query(edit input, fields)
+    if not input.eat(")") { fail BadQuery { reason: "a ( has no )" } }
+    return inner
+  }
+
+  text = eat_text(edit input)
+  found = words.split(text)
+  any_of(fields.map(field => {
+    phrase = Phrase.of(found.map(word => postings.term_for(field, word)))
+      else fail BadQuery { reason: "\"{text}\" has no letters or digits to search for" }
+    Query.phrase(phrase)
+  }))
+}
+
+fn eat_field(edit input: scan.Scanner) -> Field? {
+  skip_spaces(edit input)
+  var ahead = input
+  name = ahead.eat_while(field_name_bytes)
+  if name.is_empty() or not ahead.eat(":") { return none }
+
+  field = Field.from_name(name.lower_ascii().replace("-", "_")) else {
+    known = Field.all.map(each => each.name.replace("_", "-")).join(", ")
+    fail BadQuery { reason: "{name}: isn't a field ({known}). To search for it, put it in quotes" }
+  }
+
+  input = ahead
+  field
+}
+
+// Reads a quoted phrase, or an unquoted run of text such as ann@example.com.
+fn eat_text(edit input: scan.Scanner) -> Text {
+  if input.eat("\"") {
+    quoted = input.eat_until('"')
+    if not input.eat("\"") { fail BadQuery { reason: "a quote isn't closed" } }
+    return quoted
+  }
+
+  text = eat_unquoted(edit input)
+  if text.is_empty() { fail BadQuery { reason: "a word is missing" } }
+  if text.lower_ascii() is "and" | "or" | "not" {
+    fail BadQuery {
+      reason: "a word is missing before \"{text}\". To search for it, put it in quotes",
+    }
+  }
+
+  // Other programs take a dash to mean "not", and dropping it would find the opposite.
+  if text.starts_with("-") {
+    fail BadQuery { reason: "write \"not\" in place of the dash in {text}" }
+  }
+
+  text
+}
+
+fn eat_unquoted(edit input: scan.Scanner) -> Text {
+  input.eat_chars_while(c => not c.is_space() and c is not '(' | ')' | '"')
+}
+
+fn skip_spaces(edit input: scan.Scanner) { _ = input.eat_chars_while(c => c.is_space()) }
+
+fn is_at_operator(input: scan.Scanner, name: Str) -> Bool {
+  var ahead = input
+  eat_operator(edit ahead, name)
+}
+
+fn eat_operator(edit input: scan.Scanner, name: Str) -> Bool {
+  var ahead = input
+  skip_spaces(edit ahead)
+  if not eat_unquoted(edit ahead).equals_no_case_ascii(name) { return false }
+  input = ahead
+  true
+}
+
+// These two join by halves, so that a long query doesn't make a deep tree.
+fn all_of(queries: [Query]) -> Query {
+  require not queries.is_empty()
+
+  half = queries.size / 2
+  if half == 0 { queries[0] } else { :both(all_of(queries[..half]), all_of(queries[half..])) }
+}
+
+fn any_of(queries: [Query]) -> Query {
+  require not queries.is_empty()
+
+  half = queries.size / 2
+  if half == 0 { queries[0] } else { :either(any_of(queries[..half]), any_of(queries[half..])) }
+}

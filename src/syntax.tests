@@ -1,0 +1,87 @@
+// Returns the numbers of the messages that a query finds, out of these.
+fn found_in(messages: [Text], text: Str) -> List<Int> {
+  var index = postings.Postings.new()
+  for message in messages { index.add_message(mail.decode(message, none).passages) }
+  parse(text).find(index).keys().sorted()
+}
+
+// In a message's number, 1 stands for the word a, 2 for b and 4 for c.
+const combinations: List<Text> = ["", "a", "b", "a b", "c", "a c", "b c", "a b c"]
+
+fn found(text: Str) -> List<Int> { found_in(combinations, text) }
+
+test "not binds tightest, then and, then or" {
+  expect found(each("a b", "a and b", "A AND(b)", "a\u{3000}b")) == [3, 7]
+  expect found("a or b c") == [1, 3, 5, 6, 7]
+  expect found("(a or b) c") == [5, 6, 7]
+  expect found(each("a not b", "a and not b", "not b a")) == [1, 5]
+  expect found("not a or b") == [0, 2, 3, 4, 6, 7]
+  expect found(each("not (a or b)", "not a not b")) == [0, 4]
+  expect found("not not a") == [1, 3, 5, 7]
+}
+
+test "quotes and punctuation make a phrase" {
+  expect found(each(`"a c"`, "a-c", "a@c")) == [5]
+  expect found_in(["this or that", "nothing"], `"or"`) == [0]
+  expect found_in(["this or that", "nothing"], "nothing") == [1]
+  expect found_in(["at 10:30", "30 or 10"], "10:30") == [0]
+}
+
+test "a field covers the word, phrase or parentheses after it" {
+  messages: List<Text> = [
+    "From: Ann Lee <ann@a.org>\nSubject: Re: lunch\n\nBob",
+    "From: bob@b.org\nReply-To: ann@a.org\n\nlunch",
+  ]
+  expect found_in(messages, "ann lunch") == [0, 1]
+  expect found_in(messages, each("from:ann", "From: ann@a.org", `from:"ann lee"`)) == [0]
+  expect found_in(messages, "subject:re:lunch") == [0]
+  expect found_in(messages, each("reply-to:ann", "from:bob lunch", "from:(not ann)")) == [1]
+  expect found_in(messages, "from:(ann or body:lunch)") == [0, 1]
+  expect found_in(messages, "from:(ann lunch)").is_empty()
+}
+
+fn reason_for(text: Str) -> Text {
+  _ = parse(text) catch e { return e.reason }
+  "accepted"
+}
+
+test "a mistake is refused with its reason" {
+  expect reason_for(each("", "a or", "a and", "not", "()", "from:")) == "a word is missing"
+  expect reason_for(each("or a", "a and or b", "from:or"))
+    .starts_with(`a word is missing before "or"`)
+  expect reason_for("(a") == "a ( has no )"
+  expect reason_for("a)") == "a ) has no ("
+  expect reason_for(`"a`) == "a quote isn't closed"
+  expect reason_for("a | b") == `"|" has no letters or digits to search for`
+  expect reason_for("form:ann").starts_with("form: isn't a field (subject, from, ")
+  expect reason_for("a -b") == `write "not" in place of the dash in -b`
+  expect reason_for("(".repeat(100_000)) == "its parentheses are nested too deeply"
+}
+
+test "any text is parsed or refused" (text: Text) { _ = reason_for(text) }
+
+type Letter = a | b | c
+type Formula = word(Letter) | all(Formula, Formula) | some_of(Formula, Formula) | negated(Formula)
+
+fn Formula.typed(self) -> Text {
+  match self {
+    :word(letter) => letter.name
+    :all(left, right) => "{left.typed()} {right.typed()}"
+    :some_of(left, right) => "({left.typed()} or {right.typed()})"
+    :negated(inner) => "not ({inner.typed()})"
+  }
+}
+
+fn Formula.is_true_of(self, message: Str) -> Bool {
+  match self {
+    :word(letter) => message.contains(letter.name)
+    :all(left, right) => left.is_true_of(message) and right.is_true_of(message)
+    :some_of(left, right) => left.is_true_of(message) or right.is_true_of(message)
+    :negated(inner) => not inner.is_true_of(message)
+  }
+}
+
+test "a query finds the messages that it's true of" (formula: Formula) {
+  expect found(formula.typed()).map(number => combinations[number])
+    == combinations.filter(message => formula.is_true_of(message))
+}
