@@ -25,6 +25,28 @@ pub type Postings {
 
 pub fn Postings.new() -> Postings { Postings {} }
 
+// Puts saved postings together again. Returns none if any positions are out of order or range.
+pub fn Postings.restore(
+  take positions: Map<Text, List<Size>>,
+  take message_starts: List<Size>,
+  end: Size,
+) -> Postings? {
+  if not positions.all((_, list) => ascends_below(list, end)) { return none }
+  Postings { positions, message_starts, end }
+}
+
+fn ascends_below(positions: [Size], end: Size) -> Bool {
+  claim result == (ascends(positions) and every position in positions { position < end })
+
+  for i, position in positions {
+    invariant ascends(positions[..i]) and every earlier in positions[..i] { earlier < end }
+
+    if position >= end or (i > 0 and position <= positions[i - 1]) { return false }
+  }
+
+  true
+}
+
 pub fn Postings.add_message(edit self, passages: [mail.Passage]) {
   @message_starts.push(@end)
   for passage in passages {

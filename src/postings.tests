@@ -53,3 +53,9 @@ test "a phrase finds the messages that have it in one passage" (
 
   expect found(postings, :subject, phrase) == expected
 }
+
+test "saved positions have to ascend, and stay before the end" {
+  expect Postings.restore(Map.of_pairs([("body:red", [0, 2])]), [0], 3) is some(_)
+  damaged: List<Size> = each([2, 0], [1, 1], [0, 3])
+  expect Postings.restore(Map.of_pairs([("body:red", damaged)]), [0], 3) is none
+}

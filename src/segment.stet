@@ -1,0 +1,145 @@
+// A segment indexes a run of messages, and is saved as one file that never changes.
+//
+// The file is a series of pages, so a search only reads those that have its terms and its results.
+// A `Layout`, which is saved elsewhere, says where each page is and what its checksum should be.
+import bytes { Bytes }
+import io
+import leb128
+import xxh
+import ./mail
+import ./mailbox
+import ./postings { Postings }
+
+const entries_per_page = 256
+const terms_per_page = 1024  // on average
+
+// The index's files aren't as they were saved.
+pub data Damaged {}
+
+// A message is at `offset..end` in the mailbox, starting with its separator line.
+pub data Entry { offset: Size, end: Size, summary: mail.Summary }
+Entry is Bytes
+
+// `gaps` has the distance from each of the term's positions to the next, as varints.
+data SavedTerm { term: Str, gaps: [u8] }
+SavedTerm is Bytes
+
+data Bounds { message_starts: List<Size>, end: Size }
+Bounds is Bytes
+
+pub data Page { offset: Size, size: Size, checksum: u64 }
+
+pub data Layout { message_count: Size, bounds: Page, entries: List<Page>, terms: List<Page> }
+  where terms.size > 0 and entries.size == message_count.ceil_div(entries_per_page)
+
+pub type Segment { postings: Postings, entries: List<Entry> = [] }
+
+pub fn Segment.new() -> Segment { Segment { postings: Postings.new() } }
+
+pub fn Segment.add(edit self, message: mailbox.Message) {
+  decoded = mail.decode(message.bytes, message.received_at)
+  @postings.add_message(decoded.passages)
+  @entries.push(Entry { offset: message.offset, end: message.end, summary: decoded.summary })
+}
+
+fn page_of_term(term: Str, page_count: Size) -> Size { Int(xxh.xxh32(term)) % page_count }
+
+// ## Writing
+
+pub data Encoded { contents: List<u8>, layout: Layout }
+
+pub fn Segment.encode(self) -> Encoded {
+  var contents = List<u8>()
+  bounds = Bounds { message_starts: @postings.message_starts, end: @postings.end }
+  layout = Layout {
+    message_count: @entries.size,
+    bounds: add_page(edit contents, bytes.encode(bounds)),
+    entries: @entries.chunks(entries_per_page)
+      .map(run => add_page(edit contents, bytes.encode(run))),
+    terms: add_term_pages(edit contents, @postings.positions),
+  }
+
+  Encoded { contents, layout }
+}
+
+fn add_page(edit contents: List<u8>, page: [u8]) -> Page {
+  offset = contents.size
+  contents.extend(page)
+  Page { offset, size: page.size, checksum: xxh.xxh64(page) }
+}
+
+fn add_term_pages(edit contents: List<u8>, positions: Map<Text, List<Size>>) -> List<Page> {
+  var pages = List.filled(positions.size / terms_per_page + 1, List<u8>()), gaps = List<u8>()
+  for term, list in positions {
+    var previous = 0
+    gaps.clear()
+    for position in list {
+      leb128.put(edit gaps, u64(position - previous))
+      previous = position
+    }
+
+    page = page_of_term(term, pages.size)
+    bytes.encode_to(SavedTerm { term, gaps }, edit pages[page])
+  }
+
+  pages.map(page => add_page(edit contents, page))
+}
+
+// ## Reading
+
+fn Page.read(self, file: io.File) -> List<u8> {
+  page = file.read_exact(@offset, @size) else fail Damaged {}
+  if xxh.xxh64(page) != @checksum { fail Damaged {} }
+  page
+}
+
+// Returns postings that have the positions of just these terms.
+pub fn Layout.read_postings(self, file: io.File, terms: Set<Text>) -> Postings {
+  pages = Set.of(terms.map(term => page_of_term(term, @terms.size))).map(page => @terms[page])
+  @read_terms(file, pages, term => terms.has(term))
+}
+
+fn Layout.read_terms(self, file: io.File, pages: [Page], is_wanted: fn(Str) -> Bool) -> Postings {
+  var positions = Map<Text, List<Size>>()
+  for page in pages {
+    contents = page.read(file)
+    var at = 0
+    while at < contents.size {
+      saved = bytes.try_decode_at<SavedTerm>(contents, edit at) else fail Damaged {}
+      if is_wanted(saved.term) {
+        positions[saved.term] = positions_in(saved.gaps) else fail Damaged {}
+      }
+    }
+  }
+
+  bounds = bytes.try_decode<Bounds>(@bounds.read(file)) else fail Damaged {}
+  if bounds.message_starts.size != @message_count { fail Damaged {} }
+  Postings.restore(positions, bounds.message_starts, bounds.end) else fail Damaged {}
+}
+
+fn positions_in(gaps: [u8]) -> List<Size>? {
+  var positions = List<Size>(), position: Size = 0, at = 0
+  while at < gaps.size {
+    gap = try Size.of(try leb128.read(gaps, edit at))
+    position = try Size.of(position + gap)
+    positions.push(position)
+  }
+
+  positions
+}
+
+// Returns the entries of these messages, which count from 0. It's quickest if they're in order.
+pub fn Layout.read_entries(self, file: io.File, messages: [Int]) -> List<Entry> {
+  require messages.all(message => 0 <= message < @message_count)
+
+  var entries = List<Entry>()
+  for run in messages.chunks_by(message => message / entries_per_page) {
+    contents = @entries[run[0] / entries_per_page].read(file)
+    page = bytes.try_decode<List<Entry>>(contents) else fail Damaged {}
+    for message in run {
+      entries.push(page.get(message % entries_per_page) else fail Damaged {})
+    }
+  }
+
+  entries
+}

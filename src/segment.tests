@@ -1,0 +1,60 @@
+import system { FakeDisk }
+
+with Fs, Disk, FileInfo, FileControl = FakeDisk.new()
+
+fn file_of(contents: [u8]) -> io.File {
+  Fs.files["segment"] = copy contents
+  io.open("segment")
+}
+
+// Each message has three words of its own, and one that they all share.
+fn segment_of(count: Size) -> Segment {
+  var segment = Segment.new()
+  for n in 0..count {
+    text = "Subject: s{n}\n\nshared a{n} b{n} shared"
+    segment.add(mailbox.Message {
+      offset: n,
+      end: n + 1,
+      bytes: copy text.bytes,
+      received_at: none,
+    })
+  }
+
+  segment
+}
+
+test "a segment reads back, however many pages it has" {
+  count = each(0, 1, entries_per_page, entries_per_page + 1, 1000)
+  segment = segment_of(count)
+  Encoded { contents, layout } = segment.encode()
+  file = file_of(contents)
+  all_terms = Set.of(segment.postings.positions.keys())
+  expect layout.read_postings(file, all_terms) == segment.postings
+  expect layout.read_entries(file, List.filled_by(count, n => n)) == segment.entries
+}
+
+test "only the terms and entries that are asked for are returned" {
+  Encoded { contents, layout } = segment_of(1000).encode()
+  file = file_of(contents)
+  found = layout.read_postings(file, Set.of(["body:a700", "body:missing"]))
+  expect found.positions.keys() == ["body:a700"]
+  expect found.messages_with(["body:a700"]) == Set.of([700])
+  expect layout.read_entries(file, [3, 700]).map(entry => entry.summary.subject) == ["s3", "s700"]
+}
+
+fn read_everything(layout: Layout, contents: [u8]) {
+  file = file_of(contents)
+  _ = layout.read_postings(file, Set.of(["body:shared"]))
+  _ = layout.read_entries(file, [0])
+}
+
+test "a change to any byte is noticed, and so is a file that's cut short" {
+  Encoded { contents, layout } = segment_of(2).encode()
+  read_everything(layout, contents)
+  for at in 0..contents.size {
+    var changed = copy contents
+    changed[at] ^= 1
+    expect read_everything(layout, changed) fails Damaged {}
+    expect read_everything(layout, contents[..at]) fails Damaged {}
+  }
+}
