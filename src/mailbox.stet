@@ -9,6 +9,25 @@ const chunk_bytes = 256 << 10
 // Another program rewrote the file while this one was reading it.
 pub data Rewritten {}
 
+pub Rewritten is Shown {
+  fn text(self) -> LogLine {
+    "the mailbox was rewritten while it was being read, so try again"
+  }
+}
+
+// Opens a mailbox, and fails unless it's a regular file that begins like one.
+pub fn open(path: Path) -> io.File {
+  file = io.open(path)
+  kind = file.stat().kind
+  if kind is not :file {
+    fail file.error(if kind is :folder { :is_folder } else { :not_file })
+  }
+
+  var reader = Reader.new(Prefix.new(), file.size())
+  _ = reader.next(file)
+  file
+}
+
 // Stands for the first `size` bytes of a file.
 pub data Fingerprint { size: Size, hash: u64 }
 

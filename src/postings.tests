@@ -55,7 +55,7 @@ test "a phrase finds the messages that have it in one passage" (
 }
 
 test "saved positions have to ascend, and stay before the end" {
-  expect Postings.restore(Map.of_pairs([("body:red", [0, 2])]), [0], 3) is some(_)
+  expect Postings.restore(Map.of_pairs([("body:red", [0, 2])]), [0], 3) is not none
   damaged: List<Size> = each([2, 0], [1, 1], [0, 3])
   expect Postings.restore(Map.of_pairs([("body:red", damaged)]), [0], 3) is none
 }

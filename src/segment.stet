@@ -16,6 +16,10 @@ const terms_per_page = 1024  // on average
 // The index's files aren't as they were saved.
 pub data Damaged {}
 
+pub Damaged is Shown {
+  fn text(self) -> LogLine { "the index is damaged" }
+}
+
 // A message is at `offset..end` in the mailbox, starting with its separator line.
 pub data Entry { offset: Size, end: Size, summary: mail.Summary }
 Entry is Bytes

@@ -1,0 +1,51 @@
+// Decides whether a saved index can still be trusted, and lends out one that matches the mailbox.
+import io
+import ./indexer
+import ./mailbox { Prefix }
+import ./manifest { Manifest }
+import ./segment { Damaged }
+import ./store { Store }
+
+// What had to be done to bring an index up to date.
+pub table Update | description: Str {
+  kept           | "the index is up to date"
+  built          | "built the index"
+  rebuilt        | "the mailbox has changed, so the index was rebuilt"
+  repaired       | "the index was damaged or from another version, so it was rebuilt"
+}
+
+pub data Index { manifest: Manifest, update: Update }
+
+// Brings a mailbox's index up to date, and returns what `use` makes of it. If that finds the index
+// damaged, it's called again with a new one.
+pub fn with_index<T: Owned>(
+  path: Path,
+  segment_bytes: Size = indexer.usual_segment_bytes,
+  use: fn(Index, Store, io.File) -> T fails io.Error | Damaged,
+) -> T {
+  file = mailbox.open(path)
+  folder = store.open(path)
+  (index, answer) = {
+    refreshed = refresh(folder, file, segment_bytes)
+    (refreshed, use(refreshed, folder, file))
+  } catch Damaged {} {
+    repaired = Index { manifest: indexer.build(folder, file, segment_bytes), update: :repaired }
+    (repaired, use(repaired, folder, file))
+  }
+
+  folder.remove_leftovers(index.manifest)
+  answer
+}
+
+fn refresh(folder: Store, file: io.File, segment_bytes: Size) -> Index {
+  saved = folder.read_manifest()
+    else return Index { manifest: indexer.build(folder, file, segment_bytes), update: :built }
+
+  var prefix = Prefix.new()
+  prefix.read_to(file, file.size())
+  if prefix.fingerprint() != saved.fingerprint {
+    return Index { manifest: indexer.build(folder, file, segment_bytes), update: :rebuilt }
+  }
+
+  Index { manifest: saved, update: :kept }
+}
