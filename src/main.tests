@@ -100,3 +100,45 @@ test "what isn't a mailbox is reported, and the others are still indexed" with s
     }
   })
 }
+
+const lunch_line = "inbox\t1\t2024-03-05 09:30\tAnn Lee <ann@a.org>\tLunch plans\n"
+const reply_line = "inbox\t2\t2024-03-06 08:00\tbob@b.org\tRe: Lunch plans\n"
+const invoice_line = "inbox\t3\t2024-03-07 09:00\tCafé <shop@c.org>\tInvoice\n"
+
+test "a search lists each match's date, sender and subject" with scenarios {
+  with_tool(() => {
+    _ = run_command("index inbox old")
+    expect run_command("search 'red fox' inbox") == printed(lunch_line + reply_line)
+    expect run_command(`search '"red fox" or soups' inbox`) == printed(lunch_line + invoice_line)
+    expect run_command("search 'lunch not from:ann' inbox old")
+      == printed(reply_line + reply_line.replace("inbox\t2", "old\t1"))
+    expect run_command("search 'not lunch' inbox") == printed(invoice_line)
+    expect run_command("TZ=JST-9 search from:CAFÉ inbox")
+      == printed(invoice_line.replace("09:00", "18:00"))
+    expect run_command(`search '"plans shall"' inbox`) == CommandResult { exit_code: 1 }
+  })
+}
+
+test "a search never answers from a missing, stale or damaged index" with scenarios {
+  with_tool(() => {
+    expect run_command("search noon inbox")
+      == CommandResult { stdout: lunch_line, stderr: "mailindex: inbox: built the index\n" }
+
+    write_file("inbox", inbox.replace("noon", "nine"))
+    expect run_command("search noon inbox")
+      == CommandResult { exit_code: 1, stderr: "mailindex: {rebuilt}\n" }
+
+    for name in index_files() {
+      write_file(name, "junk")
+      expect run_command("search nine inbox")
+        == CommandResult { stdout: lunch_line, stderr: "mailindex: {repaired}\n" }
+    }
+  })
+}
+
+test "a bad query or mailbox isn't mistaken for no match" with scenarios {
+  with_tool(() => {
+    expect run_command("search '(fox' inbox") == refused("can't read the query: a ( has no )")
+    expect run_command("search fox gone") == refused("gone: no such file or folder")
+  })
+}
