@@ -10,6 +10,7 @@ import ./store { Store }
 pub table Update | description: Str {
   kept           | "the index is up to date"
   built          | "built the index"
+  extended       | "added the new mail to the index"
   rebuilt        | "the mailbox has changed, so the index was rebuilt"
   repaired       | "the index was damaged or from another version, so it was rebuilt"
 }
@@ -42,10 +43,15 @@ fn refresh(folder: Store, file: io.File, segment_bytes: Size) -> Index {
     else return Index { manifest: indexer.build(folder, file, segment_bytes), update: :built }
 
   var prefix = Prefix.new()
-  prefix.read_to(file, file.size())
+  prefix.read_to(file, saved.settled().sum(each => each.mail_bytes))
+  settled_prefix = prefix
+  prefix.read_to(file, saved.fingerprint.size)
   if prefix.fingerprint() != saved.fingerprint {
     return Index { manifest: indexer.build(folder, file, segment_bytes), update: :rebuilt }
   }
 
-  Index { manifest: saved, update: :kept }
+  if file.size() == saved.fingerprint.size { return Index { manifest: saved, update: :kept } }
+
+  extended = indexer.extend(folder, file, saved.settled(), settled_prefix, segment_bytes)
+  Index { manifest: extended, update: :extended }
 }

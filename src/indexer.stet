@@ -10,6 +10,11 @@ import ./store { Store }
 // How much mail goes in one segment. Each core has that much in memory at a time.
 pub const usual_segment_bytes = 32 << 20
 
+// The last segment has just this many messages, and is read again when the mailbox grows. The last
+// message may have been half delivered. If it was cut off in its separator line, that line may even
+// turn out to be text of the message before it, as when "From " becomes "From now on".
+const tail_messages = 2
+
 // The mail for one segment, which ends at the offset `end`.
 data Batch { messages: List<Message> = [], start: Size, end: Size }
 
@@ -24,28 +29,44 @@ fn Batch.encode(self) -> segment.Encoded {
   built.encode()
 }
 
+// Returns this batch, and leaves an empty one that follows it.
+fn Batch.finish(edit self) -> Batch {
+  end = @end
+  replace(edit self, Batch { start: end, end })
+}
+
 // Indexes the whole mailbox, and saves that in place of any index that it had.
 pub fn build(folder: Store, file: io.File, segment_bytes: Size) -> Manifest {
-  var reader = mailbox.Reader.new(Prefix.new(), file.size()), segments = List<SavedSegment>()
-  var batch = Batch { start: 0, end: 0 }, full = List<Batch>()
+  extend(folder, file, [], Prefix.new(), segment_bytes)
+}
+
+// Indexes the mail after `prefix`, and saves that together with `kept`, the segments for the
+// prefix.
+pub fn extend(
+  folder: Store,
+  file: io.File,
+  kept: [SavedSegment],
+  take prefix: Prefix,
+  segment_bytes: Size,
+) -> Manifest {
+  var segments = copy kept, batch = Batch { start: prefix.size, end: prefix.size }
+  var reader = mailbox.Reader.new(prefix, file.size())
+  var tail = List<Message>(), full = List<Batch>()
   while reader.next(file) is some(message) {
-    batch.add(message)
+    tail.push(message)
+    if tail.size > tail_messages { batch.add(tail.remove(0)) }
     if batch.end - batch.start >= segment_bytes { full.push(batch.finish()) }
     if full.size >= cores.count() { segments.append(save_all(folder, replace(edit full, []))) }
   }
 
+  if not batch.messages.is_empty() { full.push(batch.finish()) }
+  for message in take tail { batch.add(message) }
   if not batch.messages.is_empty() { full.push(batch) }
   segments.append(save_all(folder, full))
 
   index = Manifest { fingerprint: reader.prefix.fingerprint(), segments }
   folder.save_manifest(index)
   index
-}
-
-// Returns this batch, and leaves an empty one that follows it.
-fn Batch.finish(edit self) -> Batch {
-  end = @end
-  replace(edit self, Batch { start: end, end })
 }
 
 fn save_all(folder: Store, batches: [Batch]) -> List<SavedSegment> {

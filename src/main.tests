@@ -142,3 +142,14 @@ test "a bad query or mailbox isn't mistaken for no match" with scenarios {
     expect run_command("search fox gone") == refused("gone: no such file or folder")
   })
 }
+
+test "appended mail is added to the index" with scenarios {
+  with_tool(() => {
+    _ = run_command("index inbox")
+    write_file("inbox", inbox + lunch)
+    expect run_command("index inbox")
+      == printed("inbox: added the new mail to the index (4 messages)\n")
+    expect run_command("search from:ann inbox")
+      == printed(lunch_line + lunch_line.replace("\t1\t", "\t4\t"))
+  })
+}

@@ -17,6 +17,9 @@ Manifest is Bytes
 
 pub fn Manifest.message_count(self) -> Int { @segments.sum(saved => saved.layout.message_count) }
 
+// Returns the segments that appended mail can't affect, which is all but the last.
+pub fn Manifest.settled(self) -> [SavedSegment] { @segments[..max(@segments.size - 1, 0)] }
+
 pub fn Manifest.encode(self) -> List<u8> {
   body = bytes.encode(self)
   concat([heading_for(body), body])

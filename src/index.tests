@@ -1,0 +1,112 @@
+import system { FakeDisk }
+import ./search { Hit }
+import ./syntax
+
+with Fs, Disk, FileInfo, FileControl = FakeDisk.new()
+
+// Two or three messages fill a segment, so that small mailboxes have several.
+const small_segment = 100
+
+const queries: List<Text> = ["not nothing", "red", `"red fox"`, "subject:fox", "now not red"]
+
+data Answers { update: Update, hits: List<List<Hit>> }
+
+fn search_all(path: Path, contents: Str, segment_bytes: Size = small_segment) -> Answers {
+  Fs.files[path.display()] = copy contents.bytes
+  parsed = queries.map(text => syntax.parse(text))
+  with_index(path, segment_bytes, (fresh, folder, _) => Answers {
+    update: fresh.update,
+    hits: parsed.map(wanted => search.find(wanted, fresh.manifest, folder)),
+  })
+}
+
+fn hits_of_new_index(contents: Str) -> List<List<Hit>> {
+  io.remove_tree("new.index")
+  search_all("new", contents, indexer.usual_segment_bytes).hits
+}
+
+const separator = "From a@b Tue Mar  5 10:00:00 2024\n"
+const message = separator + "Subject: fox\n\nred fox\n\n"
+
+test "an index can be extended from a mailbox that was cut off at any byte" {
+  start = each("", "\n" + message.repeat(4))
+  more = separator + "\nred\nFrom now on\n\n" + separator + separator + "\nred fox"
+  _ = search_all("box", start + message)
+  for size in 1..=more.size {
+    contents = start + message + more[..size]
+    expect search_all("box", contents)
+      == Answers { update: :extended, hits: hits_of_new_index(contents) }
+  }
+}
+
+test "a change to any byte has the index rebuilt, even if mail was appended too" {
+  before = "\n" + message.repeat(4)
+  appended = each("", message)
+  for at in separator.size + 1..before.size {
+    _ = search_all("box", before)
+    after = before[..at] + "#" + before[at + 1..] + appended
+    expect search_all("box", after) == Answers { update: :rebuilt, hits: hits_of_new_index(after) }
+  }
+}
+
+fn segments_of(path: Path) -> List<manifest.SavedSegment> {
+  with_index(path, small_segment, (fresh, _, _) => fresh.manifest.segments)
+}
+
+test "extending an index leaves its full segments alone" {
+  _ = search_all("box", message.repeat(8))
+  before = segments_of("box")[..3]
+
+  // A segment that was built again would be saved again.
+  name: Path = "box.index/{before[0].checksum.hex(16)}.segment"
+  saved = io.stat(name)
+  expect saved is not none
+  expect search_all("box", message.repeat(9)).update == :extended
+  expect segments_of("box")[..3] == before
+  expect io.stat(name) == saved
+}
+
+table Line  | text: Str {
+  separator | separator
+  subject   | "Subject: fox\n"
+  blank     | "\n"
+  red       | "red\n"
+  fox       | "fox\n"
+  prose     | "From now on\n"
+  length    | "Content-Length: 39\n"
+}
+
+type Step = append(List<Line>) | replace(u8, Line) | remove(u8)
+type Steps = List<Step> where it.size <= 12
+
+test "after any changes, an index finds what a new one does" (steps: Steps) {
+  var lines: List<Line> = [:separator, :red], indexed = ""
+  _ = search_all("box", indexed)
+  for step in steps {
+    match step {
+      :append(more) => lines.extend(more)
+      :replace(at, line) => if 0 < at < lines.size { lines[at] = line }
+      :remove(at) => if 0 < at < lines.size { _ = lines.remove(at) }
+    }
+
+    var contents = "", offsets = List<Size>()
+    for line in lines {
+      if line is :separator { offsets.push(contents.size) }
+      contents.add(line.text)
+    }
+
+    update: Update = if contents == indexed {
+      :kept
+    } else if contents.starts_with(indexed) {
+      :extended
+    } else {
+      :rebuilt
+    }
+
+    answers = search_all("box", contents)
+    expect answers == Answers { update, hits: hits_of_new_index(contents) }
+    expect answers.hits[0].map(hit => hit.entry.offset) == offsets
+    expect answers.hits[0].map(hit => hit.number) == List.filled_by(offsets.size, n => n + 1)
+    indexed = contents
+  }
+}
