@@ -66,6 +66,17 @@ test "extending an index leaves its full segments alone" {
   expect io.stat(name) == saved
 }
 
+test "mail that comes a message at a time shares a segment" {
+  for count in 1..=20 {
+    contents = message.repeat(count)
+    expect search_all("box", contents, indexer.usual_segment_bytes).hits
+      == hits_of_new_index(contents)
+  }
+
+  expect segments_of("box").map(saved => saved.layout.message_count) == [18, 2]
+  expect io.list_names("box.index").size == 3
+}
+
 table Line  | text: Str {
   separator | separator
   subject   | "Subject: fox\n"
@@ -79,7 +90,8 @@ table Line  | text: Str {
 type Step = append(List<Line>) | replace(u8, Line) | remove(u8)
 type Steps = List<Step> where it.size <= 12
 
-test "after any changes, an index finds what a new one does" (steps: Steps) {
+test "after any changes, an index finds what a new one does" (steps: Steps, is_roomy: Bool) {
+  segment_bytes = if is_roomy { 8 * small_segment } else { small_segment }
   var lines: List<Line> = [:separator, :red], indexed = ""
   _ = search_all("box", indexed)
   for step in steps {
@@ -103,7 +115,7 @@ test "after any changes, an index finds what a new one does" (steps: Steps) {
       :rebuilt
     }
 
-    answers = search_all("box", contents)
+    answers = search_all("box", contents, segment_bytes)
     expect answers == Answers { update, hits: hits_of_new_index(contents) }
     expect answers.hits[0].map(hit => hit.entry.offset) == offsets
     expect answers.hits[0].map(hit => hit.number) == List.filled_by(offsets.size, n => n + 1)

@@ -15,8 +15,13 @@ pub const usual_segment_bytes = 32 << 20
 // turn out to be text of the message before it, as when "From " becomes "From now on".
 const tail_messages = 2
 
-// The mail for one segment, which ends at the offset `end`.
-data Batch { messages: List<Message> = [], start: Size, end: Size }
+// The mail for one segment, which is at `start..end` in the mailbox. `earlier` has any of it that
+// was indexed before.
+data Batch { earlier: Segment, messages: List<Message> = [], start: Size, end: Size }
+
+fn Batch.at(offset: Size) -> Batch { Batch { earlier: Segment.new(), start: offset, end: offset } }
+
+fn Batch.is_empty(self) -> Bool { @start == @end }
 
 fn Batch.add(edit self, take message: Message) {
   @end = message.end
@@ -24,7 +29,7 @@ fn Batch.add(edit self, take message: Message) {
 }
 
 fn Batch.encode(self) -> segment.Encoded {
-  var built = Segment.new()
+  var built = copy @earlier
   for message in @messages { built.add(message) }
   built.encode()
 }
@@ -32,7 +37,7 @@ fn Batch.encode(self) -> segment.Encoded {
 // Returns this batch, and leaves an empty one that follows it.
 fn Batch.finish(edit self) -> Batch {
   end = @end
-  replace(edit self, Batch { start: end, end })
+  replace(edit self, Batch.at(end))
 }
 
 // Indexes the whole mailbox, and saves that in place of any index that it had.
@@ -49,7 +54,15 @@ pub fn extend(
   take prefix: Prefix,
   segment_bytes: Size,
 ) -> Manifest {
-  var segments = copy kept, batch = Batch { start: prefix.size, end: prefix.size }
+  var segments = copy kept, batch = Batch.at(prefix.size)
+
+  // Mail comes a little at a time, so add to a small segment, or there would be thousands of them.
+  if kept.last() is some(last) and last.mail_bytes < segment_bytes / 8 {
+    batch.earlier = last.layout.read_segment(folder.open_segment(last))
+    batch.start -= last.mail_bytes
+    _ = segments.pop()
+  }
+
   var reader = mailbox.Reader.new(prefix, file.size())
   var tail = List<Message>(), full = List<Batch>()
   while reader.next(file) is some(message) {
@@ -59,9 +72,9 @@ pub fn extend(
     if full.size >= cores.count() { segments.append(save_all(folder, replace(edit full, []))) }
   }
 
-  if not batch.messages.is_empty() { full.push(batch.finish()) }
+  if not batch.is_empty() { full.push(batch.finish()) }
   for message in take tail { batch.add(message) }
-  if not batch.messages.is_empty() { full.push(batch) }
+  if not batch.is_empty() { full.push(batch) }
   segments.append(save_all(folder, full))
 
   index = Manifest { fingerprint: reader.prefix.fingerprint(), segments }

@@ -97,6 +97,14 @@ fn Page.read(self, file: io.File) -> List<u8> {
   page
 }
 
+// Reads the whole segment, so that more messages can be added to it.
+pub fn Layout.read_segment(self, file: io.File) -> Segment {
+  Segment {
+    postings: @read_terms(file, @terms, _ => true),
+    entries: @read_entries(file, List.filled_by(@message_count, message => message)),
+  }
+}
+
 // Returns postings that have the positions of just these terms.
 pub fn Layout.read_postings(self, file: io.File, terms: Set<Text>) -> Postings {
   pages = Set.of(terms.map(term => page_of_term(term, @terms.size))).map(page => @terms[page])

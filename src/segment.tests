@@ -31,6 +31,7 @@ test "a segment reads back, however many pages it has" {
   all_terms = Set.of(segment.postings.positions.keys())
   expect layout.read_postings(file, all_terms) == segment.postings
   expect layout.read_entries(file, List.filled_by(count, n => n)) == segment.entries
+  expect layout.read_segment(file) == segment
 }
 
 test "only the terms and entries that are asked for are returned" {
