@@ -1,7 +1,7 @@
 // Decides whether a saved index can still be trusted, and lends out one that matches the mailbox.
 import io
 import ./indexer
-import ./mailbox { Prefix }
+import ./mailbox { Prefix, Rewritten }
 import ./manifest { Manifest }
 import ./segment { Damaged }
 import ./store { Store }
@@ -22,7 +22,7 @@ pub data Index { manifest: Manifest, update: Update }
 pub fn with_index<T: Owned>(
   path: Path,
   segment_bytes: Size = indexer.usual_segment_bytes,
-  use: fn(Index, Store, io.File) -> T fails io.Error | Damaged,
+  use: fn(Index, Store, io.File) -> T fails io.Error | Damaged | Rewritten,
 ) -> T {
   file = mailbox.open(path)
   folder = store.open(path)

@@ -25,6 +25,8 @@ pub data Summary { date: Moment?, sender: Text, subject: Text }
 
 pub data Decoded { summary: Summary, passages: List<Passage> }
 
+pub data Readable { headers: List<(Text, Text)>, texts: List<Text> }
+
 // The default limits on a header's size and on the number of parts would leave words out.
 const limits = mime.Limits { max_header_bytes: system.no_limit, max_parts: system.no_limit }
 
@@ -78,11 +80,9 @@ fn add_text_parts(edit passages: List<Passage>, part: mime.Part, depth: Int) {
     bytes = part.decoded_body_lossy()
     (attached, _) = mime.parse(bytes, limits)
     add_attached_message(edit passages, attached, depth + 1)
-  } else if kind == "text/html" {
-    passages.push(Passage { field: :body, text: text_of_html(part.text_lossy()) })
   } else if ["text/", "message/", "multipart/"].any(prefix => kind.starts_with(prefix)) {
     // The last two are delivery reports, and parts that were too broken or too deep to take apart.
-    passages.push(Passage { field: :body, text: part.text_lossy() })
+    passages.push(Passage { field: :body, text: text_of(part) })
   }
 }
 
@@ -93,6 +93,29 @@ fn add_attached_message(edit passages: List<Passage>, attached: mime.Part, depth
   }
 
   add_text_parts(edit passages, attached, depth)
+}
+
+// Returns a message as a person would read it: its main headers, one version of its text, and the
+// names of its attachments.
+pub fn readable(bytes: [u8]) -> Readable {
+  (message, _) = mime.parse(bytes, limits)
+  var headers = List<(Text, Text)>()
+  for name in ["Date"] + Field.all.filter_map(field => field.header) {
+    for value in message.headers.get_all(name) {
+      headers.push((name, mime.decode_header_text(value)))
+    }
+  }
+
+  for part in message.attachments() {
+    headers.push(("Attachment", part.headers.file_name() else part.headers.content_type()))
+  }
+
+  Readable { headers, texts: message.body_parts("text/plain").map(part => text_of(part)) }
+}
+
+fn text_of(part: mime.Part) -> Text {
+  text = part.text_lossy()
+  if part.headers.content_type() == "text/html" { text_of_html(text) } else { text }
 }
 
 // Returns a page's text, without its tags, scripts and styles.

@@ -107,3 +107,18 @@ pub fn Reader.next(edit self, file: io.File) -> Message? {
     received_at: message.received_at,
   }
 }
+
+// Returns a message as it's stored, with its separator line, by reading straight from its offset.
+pub fn read_stored(file: io.File, offset: Size, end: Size) -> List<u8> {
+  claim if succeeds { result.starts_with("From ") }
+
+  stored = file.read_exact(offset, end - offset) else fail Rewritten {}
+  if not stored.starts_with("From ") { fail Rewritten {} }
+  stored
+}
+
+// Returns the header and body of what `read_stored` returned.
+pub fn unpack(stored: [u8]) -> List<u8> {
+  [message] = mbox.parse(stored) else fail Rewritten {}
+  message.bytes
+}

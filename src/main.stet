@@ -6,6 +6,8 @@ import system
 import zone
 import ./display
 import ./index
+import ./mail
+import ./mailbox { unpack }
 import ./search
 import ./store
 import ./syntax
@@ -16,11 +18,19 @@ const exit_trouble: u8 = 2
 
 // Searches mbox files, through an index that it keeps beside each one.
 type Command =
-  | index(mailboxes: Mailboxes)  // build each mailbox's index, or bring it up to date
+  // build each mailbox's index, or bring it up to date
+  | index(mailboxes: Mailboxes)
   // list the messages that match, as in 'from:ann "red fox" not (lunch or tea)'
   | search(query: Text, mailboxes: Mailboxes)
+  // print a message, by its number in a search
+  | show(mailbox: cli.File, number: Int, Show)
+
+data Show {
+  raw: Bool,  // print its exact bytes, from the separator line on
+}
 
 Command is cli.Cli
+Show is cli.Cli
 
 type Mailboxes = List<cli.File> where it.size > 0
 
@@ -36,20 +46,23 @@ fn report(message: Str) -> u8 {
   io.report(exit_trouble, "mailindex: {system.unquoted_line(message)}")
 }
 
-// Reports each mailbox that fails, and goes on to the next. Returns whether none did.
-fn for_each_mailbox<E: Shown>(named: Mailboxes, handle: fn(cli.File) fails io.Error | E) -> Bool {
-  var succeeded = true
+fn report_update(name: Str, update: index.Update) {
+  if update is not :kept { io.print_error("mailindex: {name}: {update.description}") }
+}
+
+// Reports each mailbox that fails, and goes on to the next. Returns the exit code.
+fn for_each_mailbox<E: Shown>(named: Mailboxes, handle: fn(cli.File) fails io.Error | E) -> u8 {
+  var exit_code: u8 = 0
   for mailbox in without_indexes(named) {
     handle(mailbox) catch failure {
-      succeeded = false
-      _ = match failure {
+      exit_code = match failure {
         io.Error(e) => report(e.unquoted())
         else => report("{name_of(mailbox)}: {failure}")
       }
     }
   }
 
-  succeeded
+  exit_code
 }
 
 fn index_mailbox(mailbox: cli.File) {
@@ -65,24 +78,53 @@ fn search_mailboxes(text: Str, mailboxes: Mailboxes) -> u8 {
   wanted = syntax.parse(text) catch e { return report("can't read the query: {e.reason}") }
   local = zone.local(system.time_zone()) catch e { return report("{e}") }
   var has_match = false
-  succeeded = for_each_mailbox(mailboxes, mailbox => {
+  exit_code = for_each_mailbox(mailboxes, mailbox => {
     name = name_of(mailbox)
     (update, hits) = index.with_index(mailbox.path(), use: (fresh, folder, _) => {
       (fresh.update, search.find(wanted, fresh.manifest, folder))
     })
 
-    if update is not :kept { io.print_error("mailindex: {name}: {update.description}") }
+    report_update(name, update)
     for hit in hits { Console.print(display.result_line(name, hit, local)) }
     if not hits.is_empty() { has_match = true }
   })
 
-  if not succeeded { exit_trouble } else if has_match { 0 } else { exit_no_match }
+  if exit_code == 0 and not has_match { exit_no_match } else { exit_code }
+}
+
+type ShowError = renumbered | no_such_message(Int)
+
+ShowError is Shown {
+  fn text(self) -> LogLine {
+    match self {
+      :renumbered => "the mailbox has changed, and its numbers may have too, so search again"
+      :no_such_message(count) => "there's no such message, as the mailbox has {count}"
+    }
+  }
+}
+
+fn show_message(named: cli.File, number: Int, options: Show) {
+  (update, count, stored) = index.with_index(named.path(), use: (fresh, folder, file) => {
+    found = search.read_message(number, fresh.manifest, folder, file)
+    (fresh.update, fresh.manifest.message_count(), found)
+  })
+
+  if update is :rebuilt { fail ShowError.renumbered }
+  report_update(name_of(named), update)
+  message = stored else fail ShowError.no_such_message(count)
+  if options.raw {
+    io.write_stdout(message)
+  } else {
+    Console.print(display.message_text(mail.readable(unpack(message))))
+  }
 }
 
 fn main() -> u8 {
   command = cli.read<Command>("mailindex") catch e { return cli.report(e) }
   match command {
-    :index(mailboxes) => if for_each_mailbox(mailboxes, index_mailbox) { 0 } else { exit_trouble }
+    :index(mailboxes) => for_each_mailbox(mailboxes, index_mailbox)
     :search(text, mailboxes) => search_mailboxes(text, mailboxes)
+    :show(named, number, options) =>
+      for_each_mailbox([named], x => show_message(x, number, options))
   }
 }

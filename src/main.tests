@@ -153,3 +153,51 @@ test "appended mail is added to the index" with scenarios {
       == printed(lunch_line + lunch_line.replace("\t1\t", "\t4\t"))
   })
 }
+
+test "a message is printed as it's stored, or decoded" with scenarios {
+  with_tool(() => {
+    _ = run_command("index inbox")
+    for i, stored in [lunch, reply, invoice] {
+      expect run_command("show inbox {i + 1} --raw") == printed(stored)
+    }
+
+    expect run_command("show inbox 1").stdout.ends_with("red fox?\nFrom noon on, I'm free.\n")
+    expect run_command("show inbox 3")
+      == printed("Subject: Invoice\nFrom: Café <shop@c.org>\n\nTwo soups, paid.\n")
+    expect run_command("show inbox {each(0, 4, -1, Int.min_value())}")
+      == refused("inbox: there's no such message, as the mailbox has 3")
+  })
+}
+
+test "a decoded message has no markup or control characters, and names its attachments"
+    with scenarios {
+  with_tool(() => {
+    write_file(
+      "inbox",
+      """
+        From a@b
+        Content-Type: multipart/mixed; boundary=x
+
+        --x
+        Content-Type: text/html
+
+        <div><p>One&#27;[2J</p></div><div><p>Two</p></div>
+        --x
+        Content-Type: image/png; name=fox.png
+
+        --x--
+        """,
+    )
+    expect run_command("show inbox 1").stdout == "Attachment: fox.png\n\nOne\u{fffd}[2J\n\nTwo\n"
+  })
+}
+
+test "a number from before the mailbox changed isn't trusted" with scenarios {
+  with_tool(() => {
+    _ = run_command("index inbox")
+    write_file("inbox", reply + invoice)
+    expect run_command("show inbox 2 --raw")
+      == refused("inbox: the mailbox has changed, and its numbers may have too, so search again")
+    expect run_command("show inbox 2 --raw") == printed(invoice)
+  })
+}

@@ -1,4 +1,6 @@
-// Answers a query from a saved index.
+// Looks messages up in a saved index, by a query or by number.
+import io
+import ./mailbox
 import ./manifest { Manifest }
 import ./query { Query }
 import ./segment { Entry }
@@ -23,4 +25,19 @@ pub fn find(wanted: Query, index: Manifest, folder: Store) -> List<Hit> {
   }
 
   hits
+}
+
+// Returns a message as it's stored in the mailbox `file`, or none if no message has this number.
+pub fn read_message(number: Int, index: Manifest, folder: Store, file: io.File) -> List<u8>? {
+  var first_number = 1
+  for saved in index.segments {
+    if first_number <= number < first_number + saved.layout.message_count {
+      entry = saved.layout.read_entries(folder.open_segment(saved), [number - first_number])[0]
+      return mailbox.read_stored(file, entry.offset, entry.end)
+    }
+
+    first_number += saved.layout.message_count
+  }
+
+  none
 }
