@@ -125,6 +125,6 @@ fn main() -> u8 {
     :index(mailboxes) => for_each_mailbox(mailboxes, index_mailbox)
     :search(text, mailboxes) => search_mailboxes(text, mailboxes)
     :show(named, number, options) =>
-      for_each_mailbox([named], x => show_message(x, number, options))
+      for_each_mailbox([named], each => show_message(each, number, options))
   }
 }

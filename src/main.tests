@@ -1,5 +1,9 @@
 // These tests run the real main on a simulated machine.
-import server/scenarios { CommandResult, read_file, read_file_bytes, run_command, write_file }
+import sim
+import server/scenarios {
+  check_all_or_nothing, check_concurrent, CommandResult, read_file, read_file_bytes, run_command,
+  write_file,
+}
 
 const lunch = """
   From ann@a.org Tue Mar  5 10:00:00 2024
@@ -199,5 +203,81 @@ test "a number from before the mailbox changed isn't trusted" with scenarios {
     expect run_command("show inbox 2 --raw")
       == refused("inbox: the mailbox has changed, and its numbers may have too, so search again")
     expect run_command("show inbox 2 --raw") == printed(invoice)
+  })
+}
+
+// What has happened to the mailbox since it was indexed.
+table History | contents: Str {
+  unindexed   | inbox
+  appended    | inbox + lunch
+  rewritten   | reply + invoice + lunch
+}
+
+fn prepare(history: History) {
+  if history is not :unindexed { _ = run_command("index inbox") }
+  write_file("inbox", history.contents)
+}
+
+const list_all = "search 'not nothing' inbox"
+
+test "a kill, a power loss or a failing disk never changes what's found" with scenarios {
+  history = each(History.all)
+  with_tool(() => {
+    prepare(history)
+    check_all_or_nothing("index inbox", reads: [list_all, "search fox inbox"])
+  })
+}
+
+test "two commands at once act as if one ran after the other" with scenarios {
+  history = each(History.all)
+  second = each("index inbox", "show inbox 2")
+  with_tool(() => {
+    prepare(history)
+    check_concurrent("search fox inbox", second, reads: [list_all])
+  })
+}
+
+const last_operation = 80
+
+// Runs a command, and replaces the mailbox in place just before its nth file operation, or
+// afterward if it has fewer.
+fn run_while_changing(command: Str, operation: Int, contents: Str) -> CommandResult {
+  (result, change) = sim.pause_at_file_operation(
+    operation,
+    1m,
+    () => run_command(command),
+    _ => write_file("inbox", contents),
+  )
+
+  if operation == last_operation { expect change is none }  // So no operation was left out.
+  if change is none { write_file("inbox", contents) }
+  result
+}
+
+test "mail that arrives during a search is found then, or else the next time" with scenarios {
+  operation = each(1..=last_operation)
+  with_tool(() => {
+    _ = run_command("index inbox")
+    write_file("inbox", inbox + reply)
+    both = lunch_line + lunch_line.replace("\t1\t", "\t5\t")
+    result = run_while_changing("search noon inbox", operation, inbox + reply + lunch)
+    expect result.exit_code == 0 and [lunch_line, both].has(result.stdout)
+    expect run_command("search noon inbox").stdout == both
+  })
+}
+
+test "a mailbox that's rewritten during a search doesn't mix old mail with new" with scenarios {
+  operation = each(1..=last_operation)
+  with_tool(() => {
+    _ = run_command("index inbox")
+    write_file("inbox", inbox + lunch)
+
+    // The messages keep their offsets, so only the fingerprint can tell.
+    after = (inbox + lunch).replace("noon", "nine") + "\n"
+    both = lunch_line + lunch_line.replace("\t1\t", "\t4\t")
+    result = run_while_changing("search nine inbox", operation, after)
+    try_again = refused("inbox: the mailbox was rewritten while it was being read, so try again")
+    expect result == try_again or [(1, ""), (0, both)].has((result.exit_code, result.stdout))
+    expect run_command("search nine inbox").stdout == both
   })
 }
