@@ -49,6 +49,20 @@ pub fn with_index<T: Owned>(
 }
 
 fn refresh(folder: Store, file: io.File, segment_bytes: Size) -> Index {
+  // An index is only extended if the mailbox still has the fingerprint that it recorded.
+  claim before indexer.extend(saved: recorded) {
+    last Prefix.fingerprint(_) returned found and found == recorded.fingerprint
+  }
+
+  // Nor is it used as it stands, otherwise: what's returned matched, or was just made.
+  claim if succeeds {
+    match result.update {
+      :kept => Prefix.fingerprint(_) returned result.manifest.fingerprint
+      :extended => any indexer.extend returned made { made == result.manifest }
+      else => any indexer.build returned made { made == result.manifest }
+    }
+  }
+
   saved = folder.read_manifest()
     else return Index { manifest: indexer.build(folder, file, segment_bytes), update: :built }
 
@@ -62,6 +76,6 @@ fn refresh(folder: Store, file: io.File, segment_bytes: Size) -> Index {
 
   if file.size() == saved.fingerprint.size { return Index { manifest: saved, update: :kept } }
 
-  extended = indexer.extend(folder, file, saved.settled(), settled_prefix, segment_bytes)
+  extended = indexer.extend(folder, file, saved, settled_prefix, segment_bytes)
   Index { manifest: extended, update: :extended }
 }

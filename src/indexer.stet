@@ -42,12 +42,22 @@ fn Batch.finish(edit self) -> Batch {
 
 // Indexes the whole mailbox, and saves that in place of any index that it had.
 pub fn build(folder: Store, file: io.File, segment_bytes: Size) -> Manifest {
-  extend(folder, file, [], Prefix.new(), segment_bytes)
+  index_rest(folder, file, [], Prefix.new(), segment_bytes)
 }
 
-// Indexes the mail after `prefix`, and saves that together with `kept`, the segments for the
-// prefix.
+// Adds appended mail to the index `saved`. `prefix` is the mail of its settled segments.
 pub fn extend(
+  folder: Store,
+  file: io.File,
+  saved: Manifest,
+  take prefix: Prefix,
+  segment_bytes: Size,
+) -> Manifest {
+  index_rest(folder, file, saved.settled(), prefix, segment_bytes)
+}
+
+// Indexes the mail after `prefix`, and saves that after `kept`, which are the prefix's segments.
+fn index_rest(
   folder: Store,
   file: io.File,
   kept: [SavedSegment],

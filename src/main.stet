@@ -12,6 +12,9 @@ import ./search
 import ./store
 import ./syntax
 
+// Files are only changed through these calls, so a mailbox is never opened for writing.
+claim never uses files except [files.read, store.open, io.Folder.save, io.Folder.remove]
+
 // The exit codes are grep's.
 const exit_no_match: u8 = 1
 const exit_trouble: u8 = 2
