@@ -1,0 +1,33 @@
+#!/usr/bin/env python3
+"""Runs the built program, $PROGRAM, on very large and awkward mailboxes. It needs 6 GB of disk."""
+import os
+import subprocess
+import tempfile
+import time
+
+PROGRAM = os.path.abspath(os.environ["PROGRAM"])
+SEPARATOR = b"From a@b Tue Mar  5 10:00:00 2024\n"
+LAST = SEPARATOR + b"Subject: needle\n\nthe end\n"
+
+
+def check(title, pieces, count, query="subject:needle"):
+    """Writes the pieces, which hold `count` messages, and then one more that has to be found."""
+    with tempfile.TemporaryDirectory() as folder:
+        path = os.path.join(folder, "box")
+        with open(path, "wb") as box:
+            box.writelines(pieces)
+            box.write(LAST)
+        start = time.monotonic()
+        [line] = subprocess.check_output([PROGRAM, "search", query, path]).splitlines()
+        assert line.split(b"\t")[1] == b"%d" % (count + 1), line
+        assert subprocess.check_output([PROGRAM, "show", "--raw", path, str(count + 1)]) == LAST
+        print(f"{title}: {time.monotonic() - start:.1f} s")
+
+
+prose = b" ".join(b"w%d" % (n * n % 997) for n in range(2000)) + b"\n"
+check("offsets past 4 GiB", [SEPARATOR + b"\n" + prose] * 460_000, 460_000)
+check("one message of 300 MB", [SEPARATOR, b"\n"] + [prose] * 31_000, 1)
+check("five million empty messages", [SEPARATOR * 1000] * 5000, 5_000_000)
+check("ten million different words", [SEPARATOR, b"\n"] + [b"x%d\n" % n for n in range(10**7)], 1)
+check("one very long word", [SEPARATOR, b"\na", "\u0301\u0323".encode() * 2_000_000, b"\n"], 1)
+check("a very long query", [], 0, " or ".join(["needle"] + [f"q{n}" for n in range(10_000)]))

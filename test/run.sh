@@ -1,0 +1,30 @@
+#!/bin/sh
+# Tries what a simulated disk can't show, on the built program. It runs in an empty folder.
+set -eu
+
+mkdir mail
+printf 'From a@b Tue Mar  5 10:00:00 2024\nSubject: Hello\n\nred fox \377\n' > mail/inbox
+cp mail/inbox original
+chmod 444 mail/inbox
+
+# A mailbox outside the working folder gets an index beside it, which only its owner can read.
+(mkdir elsewhere && cd elsewhere && "$PROGRAM" index ../mail/inbox)
+ls -ld mail/inbox.index | grep -q '^drwx------'
+"$PROGRAM" search '"red fox"' mail/* | grep -q Hello
+"$PROGRAM" show --raw mail/inbox 1 | cmp - original
+cmp mail/inbox original
+
+# A change is noticed even if the file keeps its size and its time.
+chmod 644 mail/inbox
+touch -r mail/inbox stamp
+LC_ALL=C sed 's/fox/dog/' original > mail/inbox
+touch -r stamp mail/inbox
+"$PROGRAM" search dog mail/inbox 2> err | grep -q Hello
+grep -q rebuilt err
+
+# A pipe has no offsets, so it's refused without waiting for a writer.
+mkfifo pipe
+code=0
+"$PROGRAM" index pipe || code=$?
+[ "$code" = 2 ]
+[ ! -e pipe.index ]
