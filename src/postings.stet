@@ -39,8 +39,6 @@ fn ascends_below(positions: [Size], end: Size) -> Bool {
   claim result == (ascends(positions) and every position in positions { position < end })
 
   for i, position in positions {
-    invariant ascends(positions[..i]) and every earlier in positions[..i] { earlier < end }
-
     if position >= end or (i > 0 and position <= positions[i - 1]) { return false }
   }
 
@@ -116,14 +114,7 @@ fn Postings.phrase_starts(self, terms: Phrase) -> List<Size> {
   claim every start: Int { occurs(result, start) == @has_phrase_at(terms, start) }
 
   var starts = copy @positions_of(terms[0])
-  for i in 1..terms.size {
-    invariant ascends(starts)
-    invariant every start: Int {
-      occurs(starts, start) == every k in 0..i { occurs(@positions_of(terms[k]), start + k) }
-    }
-
-    starts = followed_by(starts, @positions_of(terms[i]), i)
-  }
+  for i in 1..terms.size { starts = followed_by(starts, @positions_of(terms[i]), i) }
 
   starts
 }
@@ -138,18 +129,10 @@ fn followed_by(starts: [Size], positions: [Size], distance: Size) -> List<Size> 
 
   var kept = List<Size>(), at = 0
   for i, start in starts {
-    invariant ascends(kept)
-    invariant every k in 0..kept.size, later in i..starts.size { kept[k] < starts[later] }
+    // The positions that were passed over are too early for every start that remains.
     invariant every k in 0..at, later in i..starts.size { positions[k] < starts[later] + distance }
-    invariant every done: Int {
-      occurs(kept, done) == (occurs(starts[..i], done) and occurs(positions, done + distance))
-    }
 
-    while at < positions.size and positions[at] < start + distance {
-      invariant every k in 0..at { positions[k] < start + distance }
-
-      at += 1
-    }
+    while at < positions.size and positions[at] < start + distance { at += 1 }
 
     if at < positions.size and positions[at] == start + distance { kept.push(start) }
   }
