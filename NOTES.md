@@ -1,5 +1,13 @@
 # Notes
 
+## Open questions
+- **Should Content-Length decide where a message ends?** The spec doesn't name an mbox variant. It's
+  ignored, because appended mail could otherwise move earlier offsets, and a sender could hide the
+  next message inside theirs. The cost: where a program such as Dovecot stores a body unquoted, a
+  line in it that looks just like a separator, as a git patch's first line does, starts a new message.
+- **May a command skip the fingerprint if the mailbox's size and time are unchanged?** It doesn't,
+  since an edit can keep both. So every command reads the whole mailbox once.
+
 ## Rules that must always hold
 1. A phrase finds a message only if its words stand one after another, in one field of that message.
 2. `and`, `or` and `not` find the intersection, the union and the difference of what their sides find.
@@ -9,3 +17,26 @@
 5. An index that was extended finds exactly what a newly built one would.
 6. A crash, a second run or a damaged index never gives a wrong answer.
 7. My mailbox is never written to.
+
+## Other rules
+- The index's last offset is the mailbox's size when it was indexed, so an edit to the last message
+  is a change too. Extending reads the last two messages again, in case one was half delivered.
+- Messages are numbered from 1 in each mailbox, and results come in that order.
+- If `show` finds that the mailbox has changed, it rebuilds the index and prints no message, since
+  the number may now stand for another one.
+- If the mailbox is rewritten while a command reads it, the command fails and says to try again.
+- A word is a run of letters and digits, and is matched whole. Accents count, so `cafe` doesn't find
+  `café`. Each character of Chinese, Japanese, Thai, Lao, Khmer and Burmese is a word, so a run of
+  them in a query is a phrase.
+- `body` covers every text part, including each alternative, attached text files, and the subject,
+  addresses and text of attached messages. HTML is searched without its tags, scripts and styles.
+- A phrase doesn't run from one text part into the next, or between two headers of the same name.
+- A query is refused if it has an unknown field, a word that begins with a dash, a word or phrase
+  with no letters or digits, or parentheses nested about 500 deep.
+- A message with no readable Date shows its separator line's date, or else `-`. A date with no known
+  zone is taken as UTC.
+- Control characters in mail are printed as U+FFFD, except by `show --raw`.
+- A mailbox has to be a regular file whose first line that isn't blank is a separator. An empty one
+  has no messages. If one mailbox fails, the others are still handled.
+- `MAILBOX.index` is skipped on a command line that also names `MAILBOX`, so `mail/*` works.
+- The index's folder is made for its owner alone, and runs on one mailbox take turns.
