@@ -62,6 +62,7 @@ pub type Reader {
   start: Size,
   end: Size,
   first_separator: Size? = none,
+  is_indented: Bool = false,  // whether what comes before that ends in the middle of a line
   messages: mbox.Reader,
 }
 
@@ -86,9 +87,14 @@ pub fn Reader.next(edit self, file: io.File) -> Message? {
       return none
     }
 
-    // The mbox reader skips blank lines before the first "From ", and doesn't say how many.
-    if @first_separator is none and chunk.find('F') is some(at) {
-      @first_separator = chunk_start + at
+    // The mbox reader skips white space before the first "From ", and doesn't say how much.
+    if @first_separator is none {
+      skipped = chunk[..chunk.find_or_end('F')]
+      if skipped.last() is some(byte) { @is_indented = byte != '\n' }
+      if skipped.size < chunk.size {
+        if @is_indented { fail mbox.FormatError {} }
+        @first_separator = chunk_start + skipped.size
+      }
     }
 
     chunk

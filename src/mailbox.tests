@@ -58,6 +58,13 @@ test "an empty file has no messages, and other text is refused" {
   expect messages_from(file_of("Dear Fred,\n" + Line.separator.text), 0) fails mbox.FormatError {}
 }
 
+test "an indented first line isn't a separator, since its offset wouldn't begin a line" {
+  before = "\n".repeat(each(0, 1, chunk_bytes - 1)) + each(" ", "\t", "\r")
+  expect messages_from(file_of(before + Line.separator.text), 0) fails mbox.FormatError {}
+  expect messages_from(file_of(before + "\n" + Line.separator.text), 0).map(found => found.offset)
+    == [before.size + 1]
+}
+
 test "a file that shrinks or shifts under the reader is noticed" {
   file = file_of(Line.separator.text)
   var reader = Reader.new(Prefix.new(), 100)
