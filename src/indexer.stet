@@ -42,7 +42,7 @@ fn Batch.finish(edit self) -> Batch {
 
 // Indexes the whole mailbox, and saves that in place of any index that it had.
 pub fn build(folder: Store, file: io.File, segment_bytes: Size) -> Manifest {
-  index_rest(folder, file, [], Prefix.new(), segment_bytes)
+  index_rest(folder, file, [], mailbox.Reader.new(file.size()), segment_bytes)
 }
 
 // Adds appended mail to the index `saved`. `prefix` is the mail of its settled segments.
@@ -53,18 +53,19 @@ pub fn extend(
   take prefix: Prefix,
   segment_bytes: Size,
 ) -> Manifest {
-  index_rest(folder, file, saved.settled(), prefix, segment_bytes)
+  reader = mailbox.Reader.resume(prefix, saved.fingerprint, file.size())
+  index_rest(folder, file, saved.settled(), reader, segment_bytes)
 }
 
-// Indexes the mail after `prefix`, and saves that after `kept`, which are the prefix's segments.
+// Indexes what `reader` reads, and saves that after `kept`, which are the segments before it.
 fn index_rest(
   folder: Store,
   file: io.File,
   kept: [SavedSegment],
-  take prefix: Prefix,
+  take reader: mailbox.Reader,
   segment_bytes: Size,
 ) -> Manifest {
-  var segments = copy kept, batch = Batch.at(prefix.size)
+  var segments = copy kept, batch = Batch.at(reader.start)
 
   // Mail comes a little at a time, so add to a small segment, or there would be thousands of them.
   if kept.last() is some(last) and last.mail_bytes < segment_bytes / 8 {
@@ -73,7 +74,6 @@ fn index_rest(
     _ = segments.pop()
   }
 
-  var reader = mailbox.Reader.new(prefix, file.size())
   var tail = List<Message>(), full = List<Batch>()
   while reader.next(file) is some(message) {
     tail.push(message)
@@ -87,7 +87,7 @@ fn index_rest(
   if not batch.is_empty() { full.push(batch) }
   segments.append(save_all(folder, full))
 
-  index = Manifest { fingerprint: reader.prefix.fingerprint(), segments }
+  index = Manifest { fingerprint: reader.fingerprint(), segments }
   folder.save_manifest(index)
   index
 }

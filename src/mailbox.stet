@@ -23,7 +23,7 @@ pub fn open(path: Path) -> io.File {
     fail file.error(if kind is :folder { :is_folder } else { :not_file })
   }
 
-  var reader = Reader.new(Prefix.new(), file.size())
+  var reader = Reader.new(file.size())
   _ = reader.next(file)
   file
 }
@@ -55,19 +55,47 @@ fn Prefix.next_chunk(edit self, file: io.File, end: Size) -> List<u8>? {
 // the header and the body.
 pub data Message { offset: Size, end: Size, bytes: List<u8>, received_at: Moment? }
 
-// Reads the messages in a range of a file. Each byte is read once, for both the messages and the
-// fingerprint, so the two agree even if the file changes meanwhile.
-pub type Reader {
-  pub readonly prefix: Prefix,
-  start: Size,
+// Supplies a file's bytes up to `end`, and refuses them unless they begin as `known` says.
+type Source {
+  prefix: Prefix,
+  known: Fingerprint,
   end: Size,
   first_separator: Size? = none,
   is_indented: Bool = false,  // whether what comes before that ends in the middle of a line
-  messages: mbox.Reader,
 }
 
-// Starts where `prefix` ends, which is the start of the file or of a separator line.
-pub fn Reader.new(take prefix: Prefix, end: Size) -> Reader {
+fn Source.next_chunk(edit self, file: io.File) -> List<u8>? {
+  chunk_start = @prefix.size
+  stop = if chunk_start < @known.size { @known.size } else { @end }
+  if chunk_start >= stop { return none }
+
+  chunk = @prefix.next_chunk(file, stop) else fail Rewritten {}
+  if @prefix.size == @known.size and @prefix.fingerprint() != @known { fail Rewritten {} }
+
+  // The mbox reader skips white space before the first "From ", and doesn't say how much.
+  if @first_separator is none {
+    skipped = chunk[..chunk.find_or_end('F')]
+    if skipped.last() is some(byte) { @is_indented = byte != '\n' }
+    if skipped.size < chunk.size {
+      if @is_indented { fail mbox.FormatError {} }
+      @first_separator = chunk_start + skipped.size
+    }
+  }
+
+  chunk
+}
+
+// Reads the messages in a range of a file. Each byte is read once, for both the messages and the
+// fingerprint, so the two agree even if the file changes meanwhile.
+pub type Reader { source: Source, pub readonly start: Size, messages: mbox.Reader }
+
+pub fn Reader.new(end: Size) -> Reader {
+  Reader.resume(Prefix.new(), Prefix.new().fingerprint(), end)
+}
+
+// Starts where `prefix` ends, which is the start of the file or of a separator line. The file was
+// just found to have the fingerprint `known`, and what's read again of that has to be the same.
+pub fn Reader.resume(take prefix: Prefix, known: Fingerprint, end: Size) -> Reader {
   var messages = mbox.Reader.new()
   messages.max_message_bytes = system.no_limit
 
@@ -75,37 +103,22 @@ pub fn Reader.new(take prefix: Prefix, end: Size) -> Reader {
   // sender could make the next message part of theirs.
   messages.trusts_content_length = false
   start = prefix.size
-  Reader { prefix, start, end, messages }
+  Reader { source: Source { prefix, known, end }, start, messages }
 }
+
+// Returns the fingerprint of all that has been read.
+pub fn Reader.fingerprint(self) -> Fingerprint { @source.prefix.fingerprint() }
 
 pub fn Reader.next(edit self, file: io.File) -> Message? {
   previous_end = @start + @messages.offset()
-  found = @messages.next(() => {
-    chunk_start = @prefix.size
-    chunk = @prefix.next_chunk(file, @end) else {
-      if @prefix.size < @end { fail Rewritten {} }
-      return none
-    }
-
-    // The mbox reader skips white space before the first "From ", and doesn't say how much.
-    if @first_separator is none {
-      skipped = chunk[..chunk.find_or_end('F')]
-      if skipped.last() is some(byte) { @is_indented = byte != '\n' }
-      if skipped.size < chunk.size {
-        if @is_indented { fail mbox.FormatError {} }
-        @first_separator = chunk_start + skipped.size
-      }
-    }
-
-    chunk
-  }) catch mbox.FormatError(e) {
+  found = @messages.next(() => @source.next_chunk(file)) catch mbox.FormatError(e) {
     // Reading only starts further in where there was a separator a moment ago.
     if @start > 0 { fail Rewritten {} }
     fail e
   }
 
   var message = try found
-  first_separator = @first_separator else panic("a message has a separator line")
+  first_separator = @source.first_separator else panic("a message has a separator line")
   Message {
     offset: max(previous_end, first_separator),
     end: @start + @messages.offset(),

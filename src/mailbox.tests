@@ -7,13 +7,16 @@ fn file_of(contents: Str) -> io.File {
   io.open("box")
 }
 
+fn fingerprint_of_all(file: io.File) -> Fingerprint {
+  Fingerprint { size: file.size(), hash: xxh.xxh64(file.read_all()) }
+}
+
 fn messages_from(file: io.File, start: Size) -> List<Message> {
   var prefix = Prefix.new(), messages = List<Message>()
   prefix.read_to(file, start)
-  var reader = Reader.new(prefix, file.size())
+  var reader = Reader.resume(prefix, fingerprint_of_all(file), file.size())
   while reader.next(file) is some(message) { messages.push(message) }
-  expect reader.prefix.fingerprint()
-    == Fingerprint { size: file.size(), hash: xxh.xxh64(file.read_all()) }
+  expect reader.fingerprint() == fingerprint_of_all(file)
   messages
 }
 
@@ -67,7 +70,16 @@ test "an indented first line isn't a separator, since its offset wouldn't begin 
 
 test "a file that shrinks or shifts under the reader is noticed" {
   file = file_of(Line.separator.text)
-  var reader = Reader.new(Prefix.new(), 100)
+  var reader = Reader.new(100)
   expect reader.next(file) fails Rewritten {}
   expect messages_from(file, 3) fails Rewritten {}
+}
+
+test "what's read again has to be what was checked" {
+  checked = Line.separator.text + "\n".repeat(each(1, chunk_bytes))
+  known = fingerprint_of_all(file_of(checked))
+  shorter = checked[..checked.size - 1]
+  file = file_of(each(shorter + "", shorter + "#", shorter + "#" + Line.separator.text))
+  var reader = Reader.resume(Prefix.new(), known, file.size())
+  expect reader.next(file) fails Rewritten {}
 }

@@ -281,3 +281,23 @@ test "a mailbox that's rewritten during a search doesn't mix old mail with new" 
     expect run_command("search nine inbox").stdout == both
   })
 }
+
+// Extending reads the last two messages again, after the fingerprint has vouched for them.
+test "an index isn't extended over mail that changed just after it was checked" with scenarios {
+  operation = each(1..=last_operation)
+  (first, rest) = each(
+    (lunch + "\n", reply + invoice + lunch),  // The first message gains a blank line.
+    (lunch, reply.replace("fine", "dear") + invoice + lunch),
+    (lunch, ""),
+  )
+
+  with_tool(() => {
+    _ = run_command("index inbox")
+    write_file("inbox", inbox + lunch)
+    result = run_while_changing("search dear inbox", operation, first + rest)
+    if result.stderr.contains("added the new mail") { expect result.stdout == "" }
+
+    _ = run_command("index inbox")
+    expect run_command("show inbox 1 --raw") == printed(first)
+  })
+}
