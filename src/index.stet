@@ -26,7 +26,7 @@ pub fn with_index<T: Owned>(
 ) -> T {
   file = mailbox.open(path)
   folder = store.open(path)
-  at_start = file.stat()
+  at_start = mailbox.stamp_of(file)
   (index, answer) = {
     refreshed = refresh(folder, file, segment_bytes)
     (refreshed, use(refreshed, folder, file))
@@ -39,7 +39,7 @@ pub fn with_index<T: Owned>(
 
   // Mail programs don't wait for this one. Appending does no harm, but after a rewrite the answer
   // could be a mix of old mail and new. The next run will refuse the index, for the same reason.
-  if file.stat() != at_start {
+  if mailbox.stamp_of(file) != at_start {
     var prefix = Prefix.new()
     prefix.read_to(file, index.manifest.fingerprint.size)
     if prefix.fingerprint() != index.manifest.fingerprint { fail Rewritten {} }

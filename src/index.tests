@@ -1,4 +1,6 @@
+import file_details
 import system { FakeDisk }
+import tasks
 import ./search { Hit }
 import ./syntax
 
@@ -47,6 +49,24 @@ test "a change to any byte has the index rebuilt, even if mail was appended too"
     after = before[..at] + "#" + before[at + 1..] + appended
     expect search_all("box", after) == Answers { update: :rebuilt, hits: hits_of_new_index(after) }
   }
+}
+
+// Writes over part of the mailbox, and puts its time back, as some mail programs do.
+fn overwrite_quietly(at: Size, text: Str) {
+  was = file_details.metadata_of(io.open("box"))
+  _ = tasks.sleep(1s)
+  io.open_to_write("box").write_at(at, text)
+  file_details.set_times("box", was.modified, was.accessed)
+}
+
+test "a rewrite during a command is noticed even if it keeps the size and the time" {
+  _ = search_all("box", message)
+  expect with_index("box", small_segment, (_, _, _) => overwrite_quietly(0, "From a")) succeeds
+  expect with_index(
+    "box",
+    small_segment,
+    (_, _, _) => overwrite_quietly(0, "From z"),
+  ) fails Rewritten {}
 }
 
 fn segments_of(path: Path) -> List<manifest.SavedSegment> {

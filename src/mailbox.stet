@@ -1,4 +1,5 @@
 // Reads a mailbox file: its messages with their offsets, and the fingerprint of its bytes.
+import file_details
 import io
 import system
 import xxh
@@ -26,6 +27,14 @@ pub fn open(path: Path) -> io.File {
   var reader = Reader.new(file.size())
   _ = reader.next(file)
   file
+}
+
+// Differs once a file has been written to. A program can put `modified` back, but not `changed`.
+pub data Stamp { size: Int, modified: system.FileTime, changed: system.FileTime }
+
+pub fn stamp_of(file: io.File) -> Stamp {
+  details = file_details.metadata_of(file)
+  Stamp { size: details.size, modified: details.modified, changed: details.changed }
 }
 
 // Stands for the first `size` bytes of a file.
