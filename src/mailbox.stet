@@ -94,6 +94,16 @@ fn Source.next_chunk(edit self, file: io.File) -> List<u8>? {
   chunk
 }
 
+fn new_mbox_reader() -> mbox.Reader {
+  var messages = mbox.Reader.new()
+  messages.max_message_bytes = system.no_limit
+
+  // With Content-Length, mail that's appended could move the end of a message far before it, and a
+  // sender could make the next message part of theirs.
+  messages.trusts_content_length = false
+  messages
+}
+
 // Reads the messages in a range of a file. Each byte is read once, for both the messages and the
 // fingerprint, so the two agree even if the file changes meanwhile.
 pub type Reader { source: Source, pub readonly start: Size, messages: mbox.Reader }
@@ -105,14 +115,8 @@ pub fn Reader.new(end: Size) -> Reader {
 // Starts where `prefix` ends, which is the start of the file or of a separator line. The file was
 // just found to have the fingerprint `known`, and what's read again of that has to be the same.
 pub fn Reader.resume(take prefix: Prefix, known: Fingerprint, end: Size) -> Reader {
-  var messages = mbox.Reader.new()
-  messages.max_message_bytes = system.no_limit
-
-  // With Content-Length, mail that's appended could move the end of a message far before it, and a
-  // sender could make the next message part of theirs.
-  messages.trusts_content_length = false
   start = prefix.size
-  Reader { source: Source { prefix, known, end }, start, messages }
+  Reader { source: Source { prefix, known, end }, start, messages: new_mbox_reader() }
 }
 
 // Returns the fingerprint of all that has been read.
@@ -146,7 +150,10 @@ pub fn read_stored(file: io.File, offset: Size, end: Size) -> List<u8> {
 }
 
 // Returns the header and body of what `read_stored` returned.
-pub fn unpack(stored: [u8]) -> List<u8> {
-  [message] = mbox.parse(stored) else fail Rewritten {}
+pub fn unpack(take stored: List<u8>) -> List<u8> {
+  size = stored.size
+  var messages = new_mbox_reader(), unread: List<u8>? = stored
+  message = messages.next(() => unread.take()) else fail Rewritten {}
+  if messages.offset() != size { fail Rewritten {} }
   message.bytes
 }

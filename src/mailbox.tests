@@ -83,3 +83,18 @@ test "what's read again has to be what was checked" {
   var reader = Reader.resume(Prefix.new(), known, file.size())
   expect reader.next(file) fails Rewritten {}
 }
+
+test "a stored message is read back as it was indexed, whatever its Content-Length" {
+  stored = Line.separator.text + "Content-Length: {each(0..12)}\n\n>From abc\n"
+  file = file_of(stored.repeat(2))
+  [_, second] = messages_from(file, 0) else panic("there are two messages")
+  expect read_stored(file, second.offset, second.end) == stored.bytes
+  expect unpack(stored.bytes) == second.bytes
+}
+
+test "bytes that are no longer one whole message are refused" {
+  stored = Line.separator.text + "\nhello\n"
+  expect read_stored(file_of("\n" + stored), 0, stored.size) fails Rewritten {}
+  expect read_stored(file_of(stored), 0, stored.size + 1) fails Rewritten {}
+  expect unpack(stored.repeat(each(0, 2)).bytes) fails Rewritten {}
+}
