@@ -63,6 +63,18 @@ fn refresh(folder: Store, file: io.File, segment_bytes: Size) -> Index {
     }
   }
 
+  // An index is only reused if all the mailbox's bytes up to its last offset still have its hash.
+  claim every contents: List<u8> {
+    if succeeds and io.holds(file.name, contents) and result.update is :kept | :extended {
+      last Store.read_manifest(_) returned some(recorded) and recorded.fingerprint.begins(contents)
+    }
+  }
+
+  // No byte is left out of the fingerprint that's recorded for the next run.
+  claim every contents: List<u8> {
+    if succeeds and io.holds(file.name, contents) { result.manifest.fingerprint.covers(contents) }
+  }
+
   saved = folder.read_manifest()
     else return Index { manifest: indexer.build(folder, file, segment_bytes), update: :built }
 

@@ -51,6 +51,15 @@ test "a change to any byte has the index rebuilt, even if mail was appended too"
   }
 }
 
+test "a mailbox that's cut short at any byte has its index rebuilt" {
+  before = message.repeat(5)
+  for size in separator.size..before.size {
+    _ = search_all("box", before)
+    expect search_all("box", before[..size])
+      == Answers { update: :rebuilt, hits: hits_of_new_index(before[..size]) }
+  }
+}
+
 // Writes over part of the mailbox, and puts its time back, as some mail programs do.
 fn overwrite_quietly(at: Size, text: Str) {
   was = file_details.metadata_of(io.open("box"))

@@ -42,6 +42,10 @@ fn Batch.finish(edit self) -> Batch {
 
 // Indexes the whole mailbox, and saves that in place of any index that it had.
 pub fn build(folder: Store, file: io.File, segment_bytes: Size) -> Manifest {
+  claim every contents: List<u8> {
+    if succeeds and io.holds(file.name, contents) { result.fingerprint.covers(contents) }
+  }
+
   index_rest(folder, file, [], mailbox.Reader.new(file.size()), segment_bytes)
 }
 
@@ -53,6 +57,20 @@ pub fn extend(
   take prefix: Prefix,
   segment_bytes: Size,
 ) -> Manifest {
+  proved require prefix.size < saved.fingerprint.size or saved.fingerprint.begins(prefix.bytes)
+  claim every contents: List<u8> {
+    if succeeds and io.holds(file.name, contents) and prefix.bytes.is_prefix_of(contents) {
+      result.fingerprint.covers(contents)
+    }
+  }
+
+  // Even if the file changes meanwhile, what's indexed begins with the mail that `saved` covered.
+  claim before Store.save_manifest(_, index) {
+    last Prefix.fingerprint(indexed) returned taken
+      and taken == index.fingerprint
+      and saved.fingerprint.begins(indexed.bytes)
+  }
+
   reader = mailbox.Reader.resume(prefix, saved.fingerprint, file.size())
   index_rest(folder, file, saved.settled(), reader, segment_bytes)
 }
@@ -65,6 +83,15 @@ fn index_rest(
   take reader: mailbox.Reader,
   segment_bytes: Size,
 ) -> Manifest {
+  claim every contents: List<u8> {
+    if succeeds
+        and io.holds(file.name, contents)
+        and reader.source.end == contents.size
+        and reader.source.prefix.bytes.is_prefix_of(contents) {
+      result.fingerprint.covers(contents)
+    }
+  }
+
   var segments = copy kept, batch = Batch.at(reader.start)
 
   // Mail comes a little at a time, so add to a small segment, or there would be thousands of them.
@@ -76,6 +103,8 @@ fn index_rest(
 
   var tail = List<Message>(), full = List<Batch>()
   while reader.next(file) is some(message) {
+    invariant reader.source.continues(old reader.source, file)
+
     tail.push(message)
     if tail.size > tail_messages { batch.add(tail.remove(0)) }
     if batch.end - batch.start >= segment_bytes { full.push(batch.finish()) }
@@ -87,7 +116,7 @@ fn index_rest(
   if not batch.is_empty() { full.push(batch) }
   segments.append(save_all(folder, full))
 
-  index = Manifest { fingerprint: reader.fingerprint(), segments }
+  index = Manifest { fingerprint: reader.source.prefix.fingerprint(), segments }
   folder.save_manifest(index)
   index
 }

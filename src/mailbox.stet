@@ -40,24 +40,78 @@ pub fn stamp_of(file: io.File) -> Stamp {
 // Stands for the first `size` bytes of a file.
 pub data Fingerprint { size: Size, hash: u64 }
 
-// The start of a file, as far as it has been read.
-pub type Prefix { pub readonly size: Size = 0, hash: xxh.Xxh64 }
-
-pub fn Prefix.new() -> Prefix { Prefix { hash: xxh.Xxh64.new() } }
-
-pub fn Prefix.fingerprint(self) -> Fingerprint { Fingerprint { size: @size, hash: @hash.digest() } }
-
-// Reads on to the offset `end`, or as near to it as the file still goes.
-pub fn Prefix.read_to(edit self, file: io.File, end: Size) {
-  while @next_chunk(file, end) is not none {}
+// Whether the first `size` bytes of `contents`, every one of them, have this hash.
+pub spec fn Fingerprint.begins(self, contents: [u8]) -> Bool {
+  @size <= contents.size and @hash == xxh.xxh64_spec(contents[..@size], 0)
 }
 
+pub spec fn Fingerprint.covers(self, contents: [u8]) -> Bool {
+  @size == contents.size and @begins(contents)
+}
+
+// The start of a file, as far as it has been read.
+pub type Prefix {
+  pub readonly size: Size = 0,
+  hash: xxh.Xxh64,
+  pub readonly bytes: ProofOnly<List<u8>> = proof_only([]),
+  new_hash: ProofOnly<xxh.Xxh64>,
+}
+  claim @size == @bytes.size
+  claim @new_hash.is_new(0) and @hash.is_after_add(@new_hash, @bytes)
+
+pub fn Prefix.new() -> Prefix {
+  claim result.size == 0
+
+  hash = xxh.Xxh64.new()
+  Prefix { hash, new_hash: proof_only(hash) }
+}
+
+pub fn Prefix.fingerprint(self) -> Fingerprint {
+  claim result.size == @size and result.hash == xxh.xxh64_spec(@bytes, 0)
+
+  proof xxh.adds_concatenate64(@new_hash, @hash, @bytes, [])
+  proof xxh.new_matches_spec64(@new_hash, 0, @bytes)
+  Fingerprint { size: @size, hash: @hash.digest() }
+}
+
+// Reads on to the offset `end`. If the file is shorter than that, it stops before the file's end.
+pub fn Prefix.read_to(edit self, file: io.File, end: Size) {
+  claim never uses files except [files.read]
+  claim (old @bytes).is_prefix_of(@bytes) and @size <= max(old @size, end)
+  claim every contents: List<u8> {
+    if succeeds and io.holds(file.name, contents) and (old @bytes).is_prefix_of(contents) {
+      @bytes.is_prefix_of(contents) and (@size >= end or end > contents.size)
+    }
+  }
+
+  while @size < end {
+    invariant (old @bytes).is_prefix_of(@bytes) and @size <= max(old @size, end)
+    invariant every contents: List<u8> {
+      if io.holds(file.name, contents) and (old @bytes).is_prefix_of(contents) {
+        @bytes.is_prefix_of(contents)
+      }
+    }
+
+    if @next_chunk(file, end) is none { return }
+  }
+}
+
+// Returns none if the file ends too soon.
 fn Prefix.next_chunk(edit self, file: io.File, end: Size) -> List<u8>? {
-  if @size >= end { return none }
+  proved require @size < end
+
   chunk = try file.read_exact(@size, min(chunk_bytes, end - @size))
-  @hash.add(chunk)
-  @size += chunk.size
+  @add(chunk)
   chunk
+}
+
+fn Prefix.add(edit self, chunk: [u8]) {
+  claim @bytes == old @bytes + chunk
+
+  @hash.add(chunk)
+  proof xxh.adds_join64(@new_hash, old @hash, @hash, @bytes, chunk)
+  @size += chunk.size
+  @bytes = proof_only(@bytes + chunk)
 }
 
 // `offset` is where the separator line begins, and `end` is where the next one does. `bytes` are
@@ -65,21 +119,37 @@ fn Prefix.next_chunk(edit self, file: io.File, end: Size) -> List<u8>? {
 pub data Message { offset: Size, end: Size, bytes: List<u8>, received_at: Moment? }
 
 // Supplies a file's bytes up to `end`, and refuses them unless they begin as `known` says.
-type Source {
-  prefix: Prefix,
-  known: Fingerprint,
-  end: Size,
+pub type Source {
+  pub readonly prefix: Prefix,
+  pub readonly known: Fingerprint,
+  pub readonly end: Size,
   first_separator: Size? = none,
   is_indented: Bool = false,  // whether what comes before that ends in the middle of a line
 }
+  claim @prefix.size < @known.size or @known.begins(@prefix.bytes)
+
+pub fn Source.is_used_up(self) -> Bool { @prefix.size >= max(@known.size, @end) }
+
+// Whether this is `earlier` after more reading, which took in the file's next bytes and no others.
+pub spec fn Source.continues(self, earlier: Source, file: io.File) -> Bool {
+  @known == earlier.known and @end == earlier.end and every contents: List<u8> {
+    if io.holds(file.name, contents) and earlier.prefix.bytes.is_prefix_of(contents) {
+      @prefix.bytes.is_prefix_of(contents)
+    }
+  }
+}
 
 fn Source.next_chunk(edit self, file: io.File) -> List<u8>? {
-  chunk_start = @prefix.size
-  stop = if chunk_start < @known.size { @known.size } else { @end }
-  if chunk_start >= stop { return none }
+  claim if succeeds { @continues(old self, file) }
 
-  chunk = @prefix.next_chunk(file, stop) else fail Rewritten {}
-  if @prefix.size == @known.size and @prefix.fingerprint() != @known { fail Rewritten {} }
+  if @is_used_up() { return none }
+
+  chunk_start = @prefix.size
+  var longer = @prefix
+  chunk = longer.next_chunk(file, if chunk_start < @known.size { @known.size } else { @end })
+    else fail Rewritten {}
+  if longer.size == @known.size and longer.fingerprint() != @known { fail Rewritten {} }
+  @prefix = longer
 
   // The mbox reader skips white space before the first "From ", and doesn't say how much.
   if @first_separator is none {
@@ -106,7 +176,7 @@ fn new_mbox_reader() -> mbox.Reader {
 
 // Reads the messages in a range of a file. Each byte is read once, for both the messages and the
 // fingerprint, so the two agree even if the file changes meanwhile.
-pub type Reader { source: Source, pub readonly start: Size, messages: mbox.Reader }
+pub type Reader { pub readonly source: Source, pub readonly start: Size, messages: mbox.Reader }
 
 pub fn Reader.new(end: Size) -> Reader {
   Reader.resume(Prefix.new(), Prefix.new().fingerprint(), end)
@@ -115,14 +185,17 @@ pub fn Reader.new(end: Size) -> Reader {
 // Starts where `prefix` ends, which is the start of the file or of a separator line. The file was
 // just found to have the fingerprint `known`, and what's read again of that has to be the same.
 pub fn Reader.resume(take prefix: Prefix, known: Fingerprint, end: Size) -> Reader {
+  proved require prefix.size < known.size or known.begins(prefix.bytes)
+
   start = prefix.size
   Reader { source: Source { prefix, known, end }, start, messages: new_mbox_reader() }
 }
 
-// Returns the fingerprint of all that has been read.
-pub fn Reader.fingerprint(self) -> Fingerprint { @source.prefix.fingerprint() }
-
 pub fn Reader.next(edit self, file: io.File) -> Message? {
+  claim never uses files except [files.read]
+  claim if succeeds { @source.continues(old @source, file) }
+  claim if succeeds and result is none { @source.is_used_up() }
+
   previous_end = @start + @messages.offset()
   found = @messages.next(() => @source.next_chunk(file)) catch mbox.FormatError(e) {
     // Reading only starts further in where there was a separator a moment ago.
@@ -130,7 +203,11 @@ pub fn Reader.next(edit self, file: io.File) -> Message? {
     fail e
   }
 
-  var message = try found
+  var message = found else {
+    if not @source.is_used_up() { panic("the mbox reader takes all that it's given") }
+    return none
+  }
+
   first_separator = @source.first_separator else panic("a message has a separator line")
   Message {
     offset: max(previous_end, first_separator),

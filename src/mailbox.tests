@@ -16,7 +16,7 @@ fn messages_from(file: io.File, start: Size) -> List<Message> {
   prefix.read_to(file, start)
   var reader = Reader.resume(prefix, fingerprint_of_all(file), file.size())
   while reader.next(file) is some(message) { messages.push(message) }
-  expect reader.fingerprint() == fingerprint_of_all(file)
+  expect reader.source.prefix.fingerprint() == fingerprint_of_all(file)
   messages
 }
 
@@ -54,6 +54,16 @@ test "offsets are exact where a separator straddles two chunks" {
     == [0, second]
   expect messages_from(file_of("\n".repeat(second) + separator), 0).map(message => message.offset)
     == [second]
+}
+
+test "a fingerprint is the hash of just the bytes before its end, however many chunks they fill" {
+  contents = "0123456".repeat(chunk_bytes / 3)
+  end = each(0, 1, chunk_bytes - 1, chunk_bytes, chunk_bytes + 1, contents.size)
+  file = file_of(contents)
+  var prefix = Prefix.new()
+  prefix.read_to(file, end / 3)
+  prefix.read_to(file, end)
+  expect prefix.fingerprint() == Fingerprint { size: end, hash: xxh.xxh64(contents[..end]) }
 }
 
 test "an empty file has no messages, and other text is refused" {
