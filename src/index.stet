@@ -79,10 +79,14 @@ fn refresh(folder: Store, file: io.File, segment_bytes: Size) -> Index {
     else return Index { manifest: indexer.build(folder, file, segment_bytes), update: :built }
 
   var prefix = Prefix.new()
-  prefix.read_to(file, saved.settled().sum(each => each.mail_bytes))
+  settled_bytes = saved.settled().sum(each => each.mail_bytes)
+  prefix.read_to(file, settled_bytes)
   settled_prefix = prefix
   prefix.read_to(file, saved.fingerprint.size)
-  if prefix.fingerprint() != saved.fingerprint {
+
+  // A mailbox that's being copied over can be too short for the first read, and match by the
+  // second.
+  if settled_prefix.size != settled_bytes or prefix.fingerprint() != saved.fingerprint {
     return Index { manifest: indexer.build(folder, file, segment_bytes), update: :rebuilt }
   }
 

@@ -78,6 +78,15 @@ test "a rewrite during a command is noticed even if it keeps the size and the ti
   ) fails Rewritten {}
 }
 
+test "a mailbox that's empty for a moment, as it's copied over, isn't indexed twice" {
+  _ = search_all("box", message.repeat(5))
+  Fs.files["box"] = copy message.repeat(6).bytes
+  file = mailbox.open("box")
+  folder = store.open("box")
+  Disk.read_at.answer_next(:ok(0))
+  expect refresh(folder, file, small_segment).manifest.message_count() == 6
+}
+
 fn segments_of(path: Path) -> List<manifest.SavedSegment> {
   with_index(path, small_segment, (fresh, _, _) => fresh.manifest.segments)
 }
