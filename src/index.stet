@@ -70,6 +70,14 @@ fn refresh(folder: Store, file: io.File, segment_bytes: Size) -> Index {
     }
   }
 
+  // Nor is one thrown away while they do, so appended mail never has it rebuilt.
+  claim every contents: List<u8> {
+    if succeeds and io.holds(file.name, contents) and result.update is :rebuilt {
+      last Store.read_manifest(_) returned some(recorded)
+        and not recorded.fingerprint.begins(contents)
+    }
+  }
+
   // No byte is left out of the fingerprint that's recorded for the next run.
   claim every contents: List<u8> {
     if succeeds and io.holds(file.name, contents) { result.manifest.fingerprint.covers(contents) }
@@ -78,20 +86,40 @@ fn refresh(folder: Store, file: io.File, segment_bytes: Size) -> Index {
   saved = folder.read_manifest()
     else return Index { manifest: indexer.build(folder, file, segment_bytes), update: :built }
 
-  var prefix = Prefix.new()
-  settled_bytes = saved.settled().sum(each => each.mail_bytes)
-  prefix.read_to(file, settled_bytes)
-  settled_prefix = prefix
-  prefix.read_to(file, saved.fingerprint.size)
-
-  // A mailbox that's being copied over can be too short for the first read, and match by the
-  // second.
-  if settled_prefix.size != settled_bytes or prefix.fingerprint() != saved.fingerprint {
-    return Index { manifest: indexer.build(folder, file, segment_bytes), update: :rebuilt }
-  }
+  settled_prefix = check_mailbox(file, saved)
+    else return Index { manifest: indexer.build(folder, file, segment_bytes), update: :rebuilt }
 
   if file.size() == saved.fingerprint.size { return Index { manifest: saved, update: :kept } }
 
   extended = indexer.extend(folder, file, saved, settled_prefix, segment_bytes)
   Index { manifest: extended, update: :extended }
+}
+
+// Returns the mail of the settled segments, or none unless the mailbox still begins as it did.
+fn check_mailbox(file: io.File, saved: Manifest) -> Prefix? {
+  proved require saved.adds_up()
+  claim never uses files except [files.read]
+  claim if succeeds and result is some(settled) {
+    settled.size == manifest.end_of(saved.settled())
+      and (settled.size < saved.fingerprint.size or saved.fingerprint.begins(settled.bytes))
+  }
+
+  claim every contents: List<u8> {
+    if succeeds and io.holds(file.name, contents) {
+      (result is not none) == saved.fingerprint.begins(contents)
+        and if result is some(settled) { settled.bytes.is_prefix_of(contents) }
+    }
+  }
+
+  var prefix = Prefix.new()
+  settled_bytes = saved.settled().sum(each => each.mail_bytes)
+  prove settled_bytes <= saved.fingerprint.size
+  prefix.read_to(file, settled_bytes)
+
+  // A mailbox that's being copied over can be too short now, and yet match a moment later.
+  if prefix.size < settled_bytes { return none }
+
+  settled = prefix
+  prefix.read_to(file, saved.fingerprint.size)
+  if prefix.fingerprint() == saved.fingerprint { settled } else { none }
 }

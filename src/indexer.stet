@@ -2,43 +2,14 @@
 import cores
 import io
 import parallel
-import ./mailbox { Message, Prefix }
-import ./manifest { Manifest, SavedSegment }
+import ./batches { Batch, Batcher, count_of, end_of_batches, line_up }
+import ./mailbox { Prefix }
+import ./manifest { count_in, end_of, Manifest, SavedSegment }
 import ./segment { Segment }
 import ./store { Store }
 
 // How much mail goes in one segment. Each core has that much in memory at a time.
 pub const usual_segment_bytes = 32 << 20
-
-// The last segment has just this many messages, and is read again when the mailbox grows. The last
-// message may have been half delivered. If it was cut off in its separator line, that line may even
-// turn out to be text of the message before it, as when "From " becomes "From now on".
-const tail_messages = 2
-
-// The mail for one segment, which is at `start..end` in the mailbox. `earlier` has any of it that
-// was indexed before.
-data Batch { earlier: Segment, messages: List<Message> = [], start: Size, end: Size }
-
-fn Batch.at(offset: Size) -> Batch { Batch { earlier: Segment.new(), start: offset, end: offset } }
-
-fn Batch.is_empty(self) -> Bool { @start == @end }
-
-fn Batch.add(edit self, take message: Message) {
-  @end = message.end
-  @messages.push(message)
-}
-
-fn Batch.encode(self) -> segment.Encoded {
-  var built = copy @earlier
-  for message in @messages { built.add(message) }
-  built.encode()
-}
-
-// Returns this batch, and leaves an empty one that follows it.
-fn Batch.finish(edit self) -> Batch {
-  end = @end
-  replace(edit self, Batch.at(end))
-}
 
 // Indexes the whole mailbox, and saves that in place of any index that it had.
 pub fn build(folder: Store, file: io.File, segment_bytes: Size) -> Manifest {
@@ -57,6 +28,7 @@ pub fn extend(
   take prefix: Prefix,
   segment_bytes: Size,
 ) -> Manifest {
+  proved require prefix.size == end_of(saved.settled())
   proved require prefix.size < saved.fingerprint.size or saved.fingerprint.begins(prefix.bytes)
   claim every contents: List<u8> {
     if succeeds and io.holds(file.name, contents) and prefix.bytes.is_prefix_of(contents) {
@@ -64,12 +36,7 @@ pub fn extend(
     }
   }
 
-  // Even if the file changes meanwhile, what's indexed begins with the mail that `saved` covered.
-  claim before Store.save_manifest(_, index) {
-    last Prefix.fingerprint(indexed) returned taken
-      and taken == index.fingerprint
-      and saved.fingerprint.begins(indexed.bytes)
-  }
+  claim before index_rest(reader: rest) { rest.source.known == saved.fingerprint }
 
   reader = mailbox.Reader.resume(prefix, saved.fingerprint, file.size())
   index_rest(folder, file, saved.settled(), reader, segment_bytes)
@@ -83,6 +50,7 @@ fn index_rest(
   take reader: mailbox.Reader,
   segment_bytes: Size,
 ) -> Manifest {
+  proved require reader.offset == end_of(kept)
   claim every contents: List<u8> {
     if succeeds
         and io.holds(file.name, contents)
@@ -92,40 +60,71 @@ fn index_rest(
     }
   }
 
-  var segments = copy kept, batch = Batch.at(reader.start)
-
-  // Mail comes a little at a time, so add to a small segment, or there would be thousands of them.
-  if kept.last() is some(last) and last.mail_bytes < segment_bytes / 8 {
-    batch.earlier = last.layout.read_segment(folder.open_segment(last))
-    batch.start -= last.mail_bytes
-    _ = segments.pop()
+  // Every message that's read is saved, and none twice. The last call of `next` finds none.
+  claim if succeeds {
+    count_in(result.segments) == count_in(kept) + mailbox.Reader.next.calls.size - 1
   }
 
-  var tail = List<Message>(), full = List<Batch>()
+  // Even if the file changes meanwhile, what's indexed begins as the reader was told that it would.
+  claim before Store.save_manifest(_, index) {
+    last Prefix.fingerprint(indexed) returned taken
+      and taken == index.fingerprint
+      and (old reader).source.known.begins(indexed.bytes)
+  }
+
+  var segments = copy kept
+  var batcher = Batcher.after(reopen_last(folder, edit segments, reader.offset, segment_bytes))
   while reader.next(file) is some(message) {
     invariant reader.source.continues(old reader.source, file)
+    invariant batcher.start == end_of(segments) and batcher.end == reader.offset
+    invariant count_in(segments) + batcher.count()
+      == count_in(kept) + mailbox.Reader.next.calls.size
 
-    tail.push(message)
-    if tail.size > tail_messages { batch.add(tail.remove(0)) }
-    if batch.end - batch.start >= segment_bytes { full.push(batch.finish()) }
-    if full.size >= cores.count() { segments.append(save_all(folder, replace(edit full, []))) }
+    batcher.add(message, segment_bytes)
+    if batcher.full.size >= cores.count() { save_all(folder, batcher.take_full(), edit segments) }
   }
 
-  if not batch.is_empty() { full.push(batch.finish()) }
-  for message in take tail { batch.add(message) }
-  if not batch.is_empty() { full.push(batch) }
-  segments.append(save_all(folder, full))
-
+  save_all(folder, batcher.finish(), edit segments)
   index = Manifest { fingerprint: reader.source.prefix.fingerprint(), segments }
   folder.save_manifest(index)
   index
 }
 
-fn save_all(folder: Store, batches: [Batch]) -> List<SavedSegment> {
-  var saved = List<SavedSegment>()
-  for i, encoded in parallel.map(batches, batch => batch.encode()) {
-    saved.push(folder.save_segment(encoded, batches[i].end - batches[i].start))
+// Returns the segment that the mail after `end` should be added to. Mail comes a little at a time,
+// so if the last one is small, it's taken off the list for that, or there would be thousands of
+// them.
+fn reopen_last(
+  folder: Store,
+  edit segments: List<SavedSegment>,
+  end: Size,
+  segment_bytes: Size,
+) -> Segment {
+  proved require end == end_of(segments)
+  claim if succeeds {
+    result.start == end_of(segments)
+      and result.end == end
+      and count_in(segments) + result.entries.size == count_in(old segments)
   }
 
-  saved
+  last = segments.last() else return Segment.at(end)
+  if last.mail_bytes >= segment_bytes / 8 { return Segment.at(end) }
+
+  reopened = last.layout.read_segment(folder.open_segment(last), end - last.mail_bytes, end)
+  _ = segments.pop()
+  reopened
+}
+
+fn save_all(folder: Store, full: [Batch], edit segments: List<SavedSegment>) {
+  proved require line_up(full, end_of(segments), end_of_batches(full.size, full, end_of(segments)))
+  claim if succeeds {
+    end_of(segments) == end_of_batches(full.size, full, end_of(old segments))
+      and count_in(segments) == count_in(old segments) + count_of(full)
+  }
+
+  for i, encoded in parallel.map(full, batch => batch.encode()) {
+    invariant end_of(segments) == end_of_batches(i, full, end_of(old segments))
+    invariant count_in(segments) == count_in(old segments) + count_of(full[..i])
+
+    folder.save_segment(encoded, edit segments)
+  }
 }

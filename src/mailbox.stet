@@ -118,6 +118,13 @@ fn Prefix.add(edit self, chunk: [u8]) {
 // the header and the body.
 pub data Message { offset: Size, end: Size, bytes: List<u8>, received_at: Moment? }
 
+// Whether a message at `offset..end` leaves no gap and no overlap after mail that ends at
+// `previous_end`. Only a mailbox's first message may have something before it, which is blank
+// lines.
+pub spec fn can_follow(previous_end: Int, offset: Int, end: Int) -> Bool {
+  (offset == previous_end or previous_end == 0) and offset < end
+}
+
 // Supplies a file's bytes up to `end`, and refuses them unless they begin as `known` says.
 pub type Source {
   pub readonly prefix: Prefix,
@@ -176,7 +183,12 @@ fn new_mbox_reader() -> mbox.Reader {
 
 // Reads the messages in a range of a file. Each byte is read once, for both the messages and the
 // fingerprint, so the two agree even if the file changes meanwhile.
-pub type Reader { pub readonly source: Source, pub readonly start: Size, messages: mbox.Reader }
+pub type Reader {
+  pub readonly source: Source,
+  start: Size,
+  pub readonly offset: Size,  // where the latest message ended, or `start` until there is one
+  messages: mbox.Reader,
+}
 
 pub fn Reader.new(end: Size) -> Reader {
   Reader.resume(Prefix.new(), Prefix.new().fingerprint(), end)
@@ -188,33 +200,51 @@ pub fn Reader.resume(take prefix: Prefix, known: Fingerprint, end: Size) -> Read
   proved require prefix.size < known.size or known.begins(prefix.bytes)
 
   start = prefix.size
-  Reader { source: Source { prefix, known, end }, start, messages: new_mbox_reader() }
+  Reader {
+    source: Source { prefix, known, end },
+    start,
+    offset: start,
+    messages: new_mbox_reader(),
+  }
 }
 
 pub fn Reader.next(edit self, file: io.File) -> Message? {
   claim never uses files except [files.read]
   claim if succeeds { @source.continues(old @source, file) }
-  claim if succeeds and result is none { @source.is_used_up() }
 
-  previous_end = @start + @messages.offset()
+  // Each message begins where the one before it ended.
+  claim if succeeds and result is some(message) {
+    can_follow(old @offset, message.offset, message.end) and @offset == message.end
+  }
+
+  // The last one ends where the file does. A file of blank lines has no last one.
+  claim if succeeds and result is none {
+    @source.is_used_up()
+      and @offset == old @offset
+      and (@offset == @source.prefix.size or @offset == 0)
+  }
+
   found = @messages.next(() => @source.next_chunk(file)) catch mbox.FormatError(e) {
     // Reading only starts further in where there was a separator a moment ago.
     if @start > 0 { fail Rewritten {} }
     fail e
   }
 
+  // extra/mbox claims nothing about its offsets, so these panics check what the claims rely on.
   var message = found else {
-    if not @source.is_used_up() { panic("the mbox reader takes all that it's given") }
+    if not @source.is_used_up() or (@offset > 0 and @offset != @source.prefix.size) {
+      panic("the last message ends where the input does")
+    }
+
     return none
   }
 
   first_separator = @source.first_separator else panic("a message has a separator line")
-  Message {
-    offset: max(previous_end, first_separator),
-    end: @start + @messages.offset(),
-    bytes: take message.bytes,
-    received_at: message.received_at,
-  }
+  offset = if @offset == 0 { first_separator } else { @offset }
+  end = @start + @messages.offset()
+  if end <= offset { panic("a message ends after it begins") }
+  @offset = end
+  Message { offset, end, bytes: take message.bytes, received_at: message.received_at }
 }
 
 // Returns a message as it's stored, with its separator line, by reading straight from its offset.

@@ -15,6 +15,18 @@ pub data SavedSegment { checksum: u64, mail_bytes: Size, layout: segment.Layout 
 pub data Manifest { fingerprint: Fingerprint, segments: List<SavedSegment> }
 Manifest is Bytes
 
+// Where the mail of these segments ends, if they're a mailbox's first.
+pub spec fn end_of(segments: [SavedSegment]) -> Int { segments.sum(saved => saved.mail_bytes) }
+
+pub spec fn count_in(segments: [SavedSegment]) -> Int {
+  segments.sum(saved => saved.layout.message_count)
+}
+
+// Extending finds where to go on from by this sum. It's 0 for a mailbox of blank lines.
+pub spec fn Manifest.adds_up(self) -> Bool {
+  end_of(@segments) == @fingerprint.size or end_of(@segments) == 0
+}
+
 pub fn Manifest.message_count(self) -> Int { @segments.sum(saved => saved.layout.message_count) }
 
 // Returns the segments that appended mail can't affect, which is all but the last.
@@ -27,27 +39,16 @@ pub fn Manifest.encode(self) -> List<u8> {
 
 // Returns none if the bytes are damaged, or come from another version of this program.
 pub fn decode(saved: [u8]) -> Manifest? {
+  claim if result is some(index) { index.adds_up() }
+
   heading = try saved.slice(0, heading_for([]).size)
   body = saved[heading.size..]
   if heading != heading_for(body) { return none }
-  bytes.try_decode<Manifest>(body)
+
+  index = try bytes.try_decode<Manifest>(body)
+  mail_bytes = index.segments.sum(each => each.mail_bytes)
+  if mail_bytes != index.fingerprint.size and mail_bytes != 0 { return none }
+  index
 }
 
 fn heading_for(body: [u8]) -> List<u8> { concat([format_line, xxh.xxh64(body).le_bytes()]) }
-
-test "a manifest reads back, unless a byte is changed or missing" {
-  layout = segment.Segment.new().encode().layout
-  manifest = Manifest {
-    fingerprint: Fingerprint { size: 90, hash: 7 },
-    segments: [SavedSegment { checksum: 1, mail_bytes: 90, layout }],
-  }
-
-  saved = manifest.encode()
-  expect decode(saved) == manifest
-  for at in 0..saved.size {
-    var changed = copy saved
-    changed[at] ^= 1
-    expect decode(changed) is none
-    expect decode(saved[..at]) is none
-  }
-}

@@ -46,6 +46,8 @@ fn ascends_below(positions: [Size], end: Size) -> Bool {
 }
 
 pub fn Postings.add_message(edit self, passages: [mail.Passage]) {
+  claim @message_starts == old @message_starts + [old @end]
+
   @message_starts.push(@end)
   for passage in passages {
     var term = term_prefix(passage.field)

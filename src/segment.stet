@@ -7,7 +7,7 @@ import io
 import leb128
 import xxh
 import ./mail
-import ./mailbox
+import ./mailbox { can_follow }
 import ./postings { Postings }
 
 const entries_per_page = 256
@@ -36,23 +36,54 @@ pub data Page { offset: Size, size: Size, checksum: u64 }
 pub data Layout { message_count: Size, bounds: Page, entries: List<Page>, terms: List<Page> }
   where terms.size > 0 and entries.size == message_count.ceil_div(entries_per_page)
 
-pub type Segment { postings: Postings, entries: List<Entry> = [] }
+// The index of the mail at `start..end` in the mailbox.
+pub type Segment {
+  pub readonly postings: Postings,
+  pub readonly entries: List<Entry> = [],
+  pub readonly start: Size,
+  pub readonly end: Size,
+}
+  // A message has the same number in the postings and in the entries.
+  claim @entries.size == @postings.message_starts.size
+  claim @start <= @end and fill(@entries, @start, @end)
 
-pub fn Segment.new() -> Segment { Segment { postings: Postings.new() } }
+// Whether the messages take up all of `start..end`, each one ending where the next begins.
+spec fn fill(entries: [Entry], start: Int, end: Int) -> Bool {
+  end == end_of_first(entries.size, entries, start) and every i, entry in entries {
+    can_follow(end_of_first(i, entries, start), entry.offset, entry.end)
+  }
+}
+
+spec fn end_of_first(count: Int, entries: [Entry], start: Int) -> Int {
+  if 0 < count <= entries.size { entries[count - 1].end } else { start }
+}
+
+pub fn Segment.at(offset: Size) -> Segment {
+  Segment { postings: Postings.new(), start: offset, end: offset }
+}
 
 pub fn Segment.add(edit self, message: mailbox.Message) {
+  proved require can_follow(@end, message.offset, message.end)
+  claim @start == old @start and @end == message.end
+  claim @entries.size == old @entries.size + 1 and (old @entries).is_prefix_of(@entries)
+  claim @entries[old @entries.size].offset == message.offset
+
   decoded = mail.decode(message.bytes, message.received_at)
   @postings.add_message(decoded.passages)
   @entries.push(Entry { offset: message.offset, end: message.end, summary: decoded.summary })
+  @end = message.end
 }
 
 fn page_of_term(term: Str, page_count: Size) -> Size { Int(xxh.xxh32(term)) % page_count }
 
 // ## Writing
 
-pub data Encoded { contents: List<u8>, layout: Layout }
+pub data Encoded { contents: List<u8>, layout: Layout, start: Size, end: Size }
 
 pub fn Segment.encode(self) -> Encoded {
+  claim result.start == @start and result.end == @end
+  claim result.layout.message_count == @entries.size
+
   var contents = List<u8>()
   bounds = Bounds { message_starts: @postings.message_starts, end: @postings.end }
   layout = Layout {
@@ -63,7 +94,7 @@ pub fn Segment.encode(self) -> Encoded {
     terms: add_term_pages(edit contents, @postings.positions),
   }
 
-  Encoded { contents, layout }
+  Encoded { contents, layout, start: @start, end: @end }
 }
 
 fn add_page(edit contents: List<u8>, page: [u8]) -> Page {
@@ -97,12 +128,24 @@ fn Page.read(self, file: io.File) -> List<u8> {
   page
 }
 
-// Reads the whole segment, so that more messages can be added to it.
-pub fn Layout.read_segment(self, file: io.File) -> Segment {
-  Segment {
-    postings: @read_terms(file, @terms, _ => true),
-    entries: @read_entries(file, List.filled_by(@message_count, message => message)),
+// Reads the whole segment for the mail at `start..end`, so that more messages can be added to it.
+pub fn Layout.read_segment(self, file: io.File, start: Size, end: Size) -> Segment {
+  claim if succeeds {
+    result.start == start and result.end == end and result.entries.size == @message_count
   }
+
+  postings = @read_terms(file, @terms, _ => true)
+  entries = @read_entries(file, List.filled_by(@message_count, message => message))
+  var reached = start
+  for i, entry in entries {
+    invariant start <= reached and fill(entries[..i], start, reached)
+
+    if (entry.offset != reached and reached > 0) or entry.end <= entry.offset { fail Damaged {} }
+    reached = entry.end
+  }
+
+  if reached != end { fail Damaged {} }
+  Segment { postings, entries, start, end }
 }
 
 // Returns postings that have the positions of just these terms.
@@ -143,14 +186,17 @@ fn positions_in(gaps: [u8]) -> List<Size>? {
 // Returns the entries of these messages, which count from 0. It's quickest if they're in order.
 pub fn Layout.read_entries(self, file: io.File, messages: [Int]) -> List<Entry> {
   require messages.all(message => 0 <= message < @message_count)
+  claim if succeeds { result.size == messages.size }
 
-  var entries = List<Entry>()
-  for run in messages.chunks_by(message => message / entries_per_page) {
-    contents = @entries[run[0] / entries_per_page].read(file)
-    page = bytes.try_decode<List<Entry>>(contents) else fail Damaged {}
-    for message in run {
-      entries.push(page.get(message % entries_per_page) else fail Damaged {})
+  var entries = List<Entry>(), page = List<Entry>(), page_number: Int? = none
+  for message in messages {
+    if page_number != message / entries_per_page {
+      page_number = message / entries_per_page
+      contents = @entries[message / entries_per_page].read(file)
+      page = bytes.try_decode<List<Entry>>(contents) else fail Damaged {}
     }
+
+    entries.push(page.get(message % entries_per_page) else fail Damaged {})
   }
 
   entries

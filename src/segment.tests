@@ -9,7 +9,7 @@ fn file_of(contents: [u8]) -> io.File {
 
 // Each message has three words of its own, and one that they all share.
 fn segment_of(count: Size) -> Segment {
-  var segment = Segment.new()
+  var segment = Segment.at(0)
   for n in 0..count {
     text = "Subject: s{n}\n\nshared a{n} b{n} shared"
     segment.add(mailbox.Message {
@@ -26,16 +26,16 @@ fn segment_of(count: Size) -> Segment {
 test "a segment reads back, however many pages it has" {
   count = each(0, 1, entries_per_page, entries_per_page + 1, 1000)
   segment = segment_of(count)
-  Encoded { contents, layout } = segment.encode()
+  Encoded { contents, layout, .. } = segment.encode()
   file = file_of(contents)
   all_terms = Set.of(segment.postings.positions.keys())
   expect layout.read_postings(file, all_terms) == segment.postings
   expect layout.read_entries(file, List.filled_by(count, n => n)) == segment.entries
-  expect layout.read_segment(file) == segment
+  expect layout.read_segment(file, 0, count) == segment
 }
 
 test "only the terms and entries that are asked for are returned" {
-  Encoded { contents, layout } = segment_of(1000).encode()
+  Encoded { contents, layout, .. } = segment_of(1000).encode()
   file = file_of(contents)
   found = layout.read_postings(file, Set.of(["body:a700", "body:missing"]))
   expect found.positions.keys() == ["body:a700"]
@@ -50,7 +50,7 @@ fn read_everything(layout: Layout, contents: [u8]) {
 }
 
 test "a change to any byte is noticed, and so is a file that's cut short" {
-  Encoded { contents, layout } = segment_of(2).encode()
+  Encoded { contents, layout, .. } = segment_of(2).encode()
   read_everything(layout, contents)
   for at in 0..contents.size {
     var changed = copy contents
@@ -58,4 +58,14 @@ test "a change to any byte is noticed, and so is a file that's cut short" {
     expect read_everything(layout, changed) fails Damaged {}
     expect read_everything(layout, contents[..at]) fails Damaged {}
   }
+}
+
+test "a segment isn't added to unless its messages fill the range that the manifest gives it" {
+  var segment = Segment.at(10)
+  segment.add(mailbox.Message { offset: 10, end: 20, bytes: [], received_at: none })
+  Encoded { contents, layout, .. } = segment.encode()
+  expect layout.read_segment(file_of(contents), 10, 20) == segment
+
+  (start, end) = each((9, 20), (11, 20), (10, 19), (10, 21))
+  expect layout.read_segment(file_of(contents), start, end) fails Damaged {}
 }

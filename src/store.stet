@@ -30,14 +30,28 @@ pub fn Store.read_manifest(self) -> Manifest? {
   manifest.decode(saved) else fail Damaged {}
 }
 
-pub fn Store.save_manifest(self, index: Manifest) { @folder.save(manifest_name, index.encode()) }
+pub fn Store.save_manifest(self, index: Manifest) {
+  proved require index.adds_up()
+
+  @folder.save(manifest_name, index.encode())
+}
 
 fn segment_name(checksum: u64) -> Text { checksum.hex(16) + segment_suffix }
 
-pub fn Store.save_segment(self, encoded: segment.Encoded, mail_bytes: Size) -> SavedSegment {
+// Saves a segment, and adds it to the list of those before it.
+pub fn Store.save_segment(self, encoded: segment.Encoded, edit segments: List<SavedSegment>) {
+  // No mail is left out between two segments, and none is in both.
+  proved require encoded.start == manifest.end_of(segments) and encoded.start <= encoded.end
+  claim if succeeds {
+    manifest.end_of(segments) == encoded.end
+      and manifest.count_in(segments)
+        == manifest.count_in(old segments) + encoded.layout.message_count
+  }
+
   checksum = xxh.xxh64(encoded.contents)
   @folder.save(segment_name(checksum), encoded.contents)
-  SavedSegment { checksum, mail_bytes, layout: encoded.layout }
+  mail_bytes = encoded.end - encoded.start
+  segments.push(SavedSegment { checksum, mail_bytes, layout: encoded.layout })
 }
 
 pub fn Store.open_segment(self, saved: SavedSegment) -> io.File {

@@ -18,7 +18,9 @@ test "a manifest is missing, as it was saved, or damaged" {
 
 test "only unused segments are removed" {
   store = open("box")
-  index = index_of([store.save_segment(segment.Segment.new().encode(), 0)])
+  var segments = List<SavedSegment>()
+  store.save_segment(segment.Segment.at(0).encode(), edit segments)
+  index = index_of(segments)
   io.save("box.index/notes.txt", "mine")
   store.remove_leftovers(index)
   store.check_segments(index)
