@@ -2,16 +2,69 @@
 //
 // Positions count words through all of the messages. One position is left empty after each passage,
 // so two words have consecutive positions only if they're neighbors in one passage.
+part proofs/postings
+
 import ./mail
 import ./words
 
 // Begins a *term*, which is a word together with its field, as in "subject:lunch".
-fn term_prefix(field: mail.Field) -> Text { "{field.name}:" }
+fn term_prefix(field: mail.Field) -> Text {
+  claim result.bytes == field.name.bytes + [':']
 
-pub fn term_for(field: mail.Field, word: Str) -> Text { term_prefix(field) + word }
+  "{field.name}:"
+}
+
+spec fn is_term(term: Str, field: mail.Field, word: Str) -> Bool {
+  term.bytes == field.name.bytes + [':'] + word.bytes
+}
+
+pub fn term_for(field: mail.Field, word: Str) -> Text {
+  claim is_term(result, field, word)
+
+  term_prefix(field) + word
+}
+
+// No word in one field can pass for another word, or for a word in another field.
+pub proof fn terms_differ(
+  term: Str,
+  field: mail.Field,
+  word: Str,
+  other: mail.Field,
+  other_word: Str,
+) {
+  require is_term(term, field, word), is_term(term, other, other_word)
+  claim field == other and word == other_word
+}
+
+// Makes the terms for a passage's words, without allocating for each.
+type TermMaker {
+  field: mail.Field,
+  prefix_size: Size,
+  term: Text,
+  words: ProofOnly<List<Text>> = proof_only([]),  // all that it has been given
+}
+  claim @prefix_size <= @term.size and @term.bytes[..@prefix_size] == @field.name.bytes + [':']
+
+fn TermMaker.new(field: mail.Field) -> TermMaker {
+  prefix = term_prefix(field)
+  TermMaker { field, prefix_size: prefix.size, term: prefix }
+}
+
+fn TermMaker.make_term(edit self, word: Str) {
+  claim is_term(@term, @field, word) and @field == old @field and @words == old @words + [word]
+
+  @term.truncate(@prefix_size)
+  @term.add(word)
+  @words = proof_only(@words + [word])
+}
 
 spec fn ascends(positions: [Size]) -> Bool {
   every j in 0..positions.size, i in 0..j { positions[i] < positions[j] }
+}
+
+// Two messages can have the same start, if the first has no passages.
+spec fn never_descends(starts: [Size]) -> Bool {
+  every j in 0..starts.size, i in 0..j { starts[i] <= starts[j] }
 }
 
 pub type Postings {
@@ -19,9 +72,12 @@ pub type Postings {
   pub readonly message_starts: List<Size> = [],           // by message number, from 0
   pub readonly end: Size = 0,                             // the next position
 }
+  // The last position is always empty, so no phrase can run on into what's added next.
   claim every _, list in @positions {
-    ascends(list) and every position in list { position < @end }
+    ascends(list) and every position in list { position < @end - 1 }
   }
+
+  claim never_descends(@message_starts) and every start in @message_starts { start <= @end }
 
 pub fn Postings.new() -> Postings { Postings {} }
 
@@ -31,11 +87,18 @@ pub fn Postings.restore(
   take message_starts: List<Size>,
   end: Size,
 ) -> Postings? {
-  if not positions.all((_, list) => ascends_below(list, end)) { return none }
+  claim if result is some(restored) {
+    identical(restored.positions, positions)
+      and restored.message_starts == message_starts
+      and restored.end == end
+  }
+
+  if not positions.all((_, list) => ascends_below(list, end - 1)) { return none }
+  if not message_starts.is_sorted() or (message_starts.last() else 0) > end { return none }
   Postings { positions, message_starts, end }
 }
 
-fn ascends_below(positions: [Size], end: Size) -> Bool {
+fn ascends_below(positions: [Size], end: Int) -> Bool {
   claim result == (ascends(positions) and every position in positions { position < end })
 
   for i, position in positions {
@@ -45,32 +108,98 @@ fn ascends_below(positions: [Size], end: Size) -> Bool {
   true
 }
 
-pub fn Postings.add_message(edit self, passages: [mail.Passage]) {
-  claim @message_starts == old @message_starts + [old @end]
+// Whether a passage of `field` with these words has the terms one after another, from its word
+// `at`.
+spec fn has_run_at(field: mail.Field, found: [Text], terms: [Text], at: Int) -> Bool {
+  0 <= at <= found.size - terms.size
+    and every i in 0..terms.size { is_term(terms[i], field, found[at + i]) }
+}
+
+spec fn has_run(field: mail.Field, found: [Text], terms: [Text]) -> Bool {
+  any at in 0..found.size { has_run_at(field, found, terms, at) }
+}
+
+// For proofs, this returns the words that were found in each passage.
+pub fn Postings.add_message(edit self, passages: [mail.Passage]) -> ProofOnly<List<List<Text>>> {
+  claim @message_starts == old @message_starts + [old @end] and result.size == passages.size
+
+  // The new message has a phrase exactly if one of its passages has those words in a row.
+  claim every terms: Phrase {
+    @has_phrase(terms, old @message_starts.size)
+      == any i in 0..passages.size { has_run(passages[i].field, result[i], terms) }
+  }
+
+  // No earlier message gains or loses a phrase.
+  claim every terms: Phrase, message: Int {
+    message == old @message_starts.size
+      or @has_phrase(terms, message) == (old self).has_phrase(terms, message)
+  }
 
   @message_starts.push(@end)
-  for passage in passages {
-    var term = term_prefix(passage.field)
-    prefix_size = term.size
-    words.each_word(passage.text, word => {
-      term.truncate(prefix_size)
-      term.add(word)
-      @add_term(term)
-    })
+  var found: ProofOnly<List<List<Text>>> = proof_only([])
+  for done, passage in passages {
+    invariant @message_starts == old @message_starts + [old @end] and found.size == done
+    invariant every terms: Phrase {
+      @has_phrase(terms, old @message_starts.size)
+        == any i in 0..done { has_run(passages[i].field, found[i], terms) }
+    }
 
-    @end += 1
+    invariant every terms: Phrase, message: Int {
+      message == old @message_starts.size
+        or @has_phrase(terms, message) == (old self).has_phrase(terms, message)
+    }
+
+    in_passage = @add_passage(passage)
+    found = proof_only(found + [in_passage])
   }
+
+  found
+}
+
+spec fn Postings.is_last(self, message: Int) -> Bool {
+  message >= 0 and message == @message_starts.size - 1
+}
+
+// Adds a passage to the last message. For proofs, this returns the words that were found in it.
+fn Postings.add_passage(edit self, passage: mail.Passage) -> ProofOnly<List<Text>> {
+  claim @message_starts == old @message_starts
+  claim every terms: Phrase, message: Int {
+    @has_phrase(terms, message)
+      == ((old self).has_phrase(terms, message)
+        or (@is_last(message) and has_run(passage.field, result, terms)))
+  }
+
+  @end += 1  // This is the empty position, which each term moves along.
+  var maker = TermMaker.new(passage.field)
+  words.each_word(passage.text, word => {
+    invariant maker.field == passage.field and @follows(old self, passage.field, maker.words)
+
+    maker.make_term(word)
+    @add_term(maker.term)
+  })
+
+  prove every terms: Phrase, message: Int {
+    @has_phrase(terms, message)
+      == ((old self).has_phrase(terms, message)
+        or (@is_last(message) and has_run(passage.field, maker.words, terms)))
+  } by {
+    phrases_stay_in_passages(old self, self, passage.field, maker.words, terms, message)
+  }
+
+  maker.words
 }
 
 fn Postings.add_term(edit self, term: Str) {
-  // The term takes the next position, and no other term gains or loses one.
+  proved require @end > 0
+
+  // The term takes the empty position, and no other term gains or loses one.
   claim @end == old @end + 1
-  claim @positions_of(term) == (old self).positions_of(term) + [old @end]
+  claim @positions_of(term) == (old self).positions_of(term) + [old @end - 1]
   claim every other: Text {
     other == term or @positions.get(other) == (old @positions).get(other)
   }
 
-  @positions.get_or_insert(term, []).push(@end)
+  @positions.get_or_insert(term, []).push(@end - 1)
   @end += 1
 }
 

@@ -7,7 +7,7 @@ fn found(postings: Postings, field: mail.Field, phrase: Str) -> List<Int> {
 test "a phrase needs its words in order, with nothing between them" {
   var postings = Postings.new()
   for text in ["red fox", "fox red", "red old fox", "a Red,\nfox!", "red red red fox"] {
-    postings.add_message([body(text)])
+    _ = postings.add_message([body(text)])
   }
 
   expect found(postings, :body, "red fox") == [0, 3, 4]
@@ -19,11 +19,11 @@ test "a phrase needs its words in order, with nothing between them" {
 
 test "a phrase doesn't run from one field, part or message into the next" {
   var postings = Postings.new()
-  postings.add_message([mail.Passage { field: :subject, text: "red" }, body("fox")])
-  postings.add_message([body("red"), body("fox")])
-  postings.add_message([body("red")])
-  postings.add_message([])
-  postings.add_message([body("fox")])
+  _ = postings.add_message([mail.Passage { field: :subject, text: "red" }, body("fox")])
+  _ = postings.add_message([body("red"), body("fox")])
+  _ = postings.add_message([body("red")])
+  _ = postings.add_message([])
+  _ = postings.add_message([body("fox")])
   expect found(postings, each(mail.Field.all), "red fox").is_empty()
   expect found(postings, :body, "fox") == [0, 1, 4]
 }
@@ -41,7 +41,7 @@ test "a phrase finds the messages that have it in one passage" (
   phrase = text_of([first] + rest)
   var postings = Postings.new(), expected = List<Int>()
   for number, passages in messages {
-    postings.add_message(passages.map(written => mail.Passage {
+    _ = postings.add_message(passages.map(written => mail.Passage {
       field: if written.is_subject { :subject } else { :body },
       text: text_of(written.words),
     }))
@@ -54,8 +54,24 @@ test "a phrase finds the messages that have it in one passage" (
   expect found(postings, :subject, phrase) == expected
 }
 
-test "saved positions have to ascend, and stay before the end" {
-  expect Postings.restore(Map.of_pairs([("body:red", [0, 2])]), [0], 3) is not none
-  damaged: List<Size> = each([2, 0], [1, 1], [0, 3])
-  expect Postings.restore(Map.of_pairs([("body:red", damaged)]), [0], 3) is none
+test "saved positions have to ascend, and leave the last one empty" {
+  expect Postings.restore(Map.of_pairs([("body:red", [0, 2])]), [0], 4) is not none
+  damaged: List<Size> = each([2, 0], [1, 1], [0, 3], [0, 4])
+  expect Postings.restore(Map.of_pairs([("body:red", damaged)]), [0], 4) is none
+}
+
+test "saved messages have to start in order, and not after the end" {
+  expect Postings.restore(Map(), [0, 0, 2, 4], 4) is not none
+  damaged: List<Size> = each([0, 2, 1], [0, 5])
+  expect Postings.restore(Map(), damaged, 4) is none
+}
+
+test "each word takes the next position, and each passage leaves one empty" {
+  var postings = Postings.new()
+  _ = postings.add_message([mail.Passage { field: :subject, text: "Red" }, body("red, fox")])
+  _ = postings.add_message([])
+  _ = postings.add_message([body(""), body("fox")])
+  expect postings.positions
+    == Map.of_pairs([("subject:red", [0]), ("body:red", [2]), ("body:fox", [3, 6])])
+  expect postings.message_starts == [0, 5, 5] and postings.end == 8
 }

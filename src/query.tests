@@ -5,7 +5,7 @@ fn word(text: Str) -> Query { :phrase([postings.term_for(:body, text)]) }
 fn found(query: Query) -> List<Int> {
   var index = Postings.new()
   for text in ["", "red", "fox", "red fox"] {
-    index.add_message([mail.Passage { field: :body, text }])
+    _ = index.add_message([mail.Passage { field: :body, text }])
   }
 
   query.find(index).keys().sorted()

@@ -69,7 +69,7 @@ pub fn Segment.add(edit self, message: mailbox.Message) {
   claim @entries[old @entries.size].offset == message.offset
 
   decoded = mail.decode(message.bytes, message.received_at)
-  @postings.add_message(decoded.passages)
+  _ = @postings.add_message(decoded.passages)
   @entries.push(Entry { offset: message.offset, end: message.end, summary: decoded.summary })
   @end = message.end
 }

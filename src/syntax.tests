@@ -1,7 +1,7 @@
 // Returns the numbers of the messages that a query finds, out of these.
 fn found_in(messages: [Text], text: Str) -> List<Int> {
   var index = postings.Postings.new()
-  for message in messages { index.add_message(mail.decode(message, none).passages) }
+  for message in messages { _ = index.add_message(mail.decode(message, none).passages) }
   parse(text).find(index).keys().sorted()
 }
 
