@@ -249,7 +249,13 @@ pub fn Reader.next(edit self, file: io.File) -> Message? {
 
 // Returns a message as it's stored, with its separator line, by reading straight from its offset.
 pub fn read_stored(file: io.File, offset: Size, end: Size) -> List<u8> {
+  claim never uses files except [files.read]
   claim if succeeds { result.starts_with("From ") }
+  claim every contents: List<u8> {
+    if succeeds and io.holds(file.name, contents) {
+      offset <= end <= contents.size and result == contents[offset..end]
+    }
+  }
 
   stored = file.read_exact(offset, end - offset) else fail Rewritten {}
   if not stored.starts_with("From ") { fail Rewritten {} }

@@ -221,6 +221,13 @@ pub spec fn Postings.has_phrase(self, terms: [Text], message: Int) -> Bool {
     and any start in @message_starts[message]..@end_of(message) { @has_phrase_at(terms, start) }
 }
 
+// Whether this has the same messages as `whole`, and the same positions for these terms.
+pub spec fn Postings.agrees_on(self, whole: Postings, terms: Set<Text>) -> Bool {
+  @message_starts == whole.message_starts
+    and @end == whole.end
+    and every term in terms { @positions_of(term) == whole.positions_of(term) }
+}
+
 pub type Phrase = List<Text> where it.size > 0
 
 // Returns the numbers of the messages that have these terms one after another.

@@ -8,7 +8,7 @@ pub type Query =
   | either(Query, Query)
   | without(Query, Query)
 
-spec fn Query.matches(self, index: Postings, message: Int) -> Bool {
+pub spec fn Query.matches(self, index: Postings, message: Int) -> Bool {
   match self {
     :everything => 0 <= message < index.message_starts.size
     :phrase(terms) => index.has_phrase(terms, message)
@@ -34,7 +34,16 @@ pub fn Query.find(self, index: Postings) -> Set<Int> {
   }
 }
 
+// Whether it's enough to load these terms, because no other can change what matches.
+pub spec fn Query.needs_only(self, terms: Set<Text>) -> Bool {
+  every part: Postings, whole: Postings, message: Int {
+    if part.agrees_on(whole, terms) { @matches(part, message) == @matches(whole, message) }
+  }
+}
+
 pub fn Query.terms(self) -> Set<Text> {
+  claim @needs_only(result)
+
   match self {
     :everything => Set()
     :phrase(terms) => Set.of(terms)

@@ -122,6 +122,19 @@ fn add_term_pages(edit contents: List<u8>, positions: Map<Text, List<Size>>) -> 
 
 // ## Reading
 
+// Whether every read with this layout has returned what `whole` has for the terms or the messages
+// that were asked for. Proofs suppose this of the segment that was saved, and tests check it.
+pub spec fn Layout.reads_as(self, whole: Segment) -> Bool {
+  whole.entries.size == @message_count
+    and (every Layout.read_postings(layout, _, terms) returned part {
+      layout != self or part.agrees_on(whole.postings, terms)
+    })
+    and (every Layout.read_entries(layout, _, messages) returned entries {
+      layout != self
+        or every i, message in messages { entries.get(i) == whole.entries.get(message) }
+    })
+}
+
 fn Page.read(self, file: io.File) -> List<u8> {
   page = file.read_exact(@offset, @size) else fail Damaged {}
   if xxh.xxh64(page) != @checksum { fail Damaged {} }

@@ -43,6 +43,27 @@ test "only the terms and entries that are asked for are returned" {
   expect layout.read_entries(file, [3, 700]).map(entry => entry.summary.subject) == ["s3", "s700"]
 }
 
+const large = segment_of(700)  // It has three pages of terms, and three of entries.
+const large_encoded = large.encode()
+
+type Number = Int where 0 <= it < 700
+
+// The proofs in search.stet suppose this, as `Layout.reads_as`.
+test "any terms and entries read back as they were saved" (
+  words: List<Number>,
+  messages: List<Number>,
+) {
+  file = file_of(large_encoded.contents)
+  terms = Set.of(words.map(n => if n == 0 { "body:shared" } else { "body:a{n}" }))
+  part = large_encoded.layout.read_postings(file, terms)
+  expect part.message_starts == large.postings.message_starts and part.end == large.postings.end
+  for term in terms {
+    expect part.positions.get(term) == large.postings.positions.get(term)
+  }
+
+  expect large_encoded.layout.read_entries(file, messages) == messages.map(n => large.entries[n])
+}
+
 fn read_everything(layout: Layout, contents: [u8]) {
   file = file_of(contents)
   _ = layout.read_postings(file, Set.of(["body:shared"]))
