@@ -160,3 +160,63 @@ test "after any changes, an index finds what a new one does" (steps: Steps, is_r
     indexed = contents
   }
 }
+
+// Puts back the index's files, and no others.
+fn restore_index(files: [(Text, List<u8>)]) {
+  io.remove_tree("box.index")
+  for (name, contents) in files { Fs.files["box.index/{name}"] = contents }
+}
+
+fn index_files() -> List<(Text, List<u8>)> {
+  io.list_names("box.index").map(name => (name, io.read("box.index/{name}")))
+}
+
+test "damage to any byte of an index, or the loss of a file, never changes what's found" {
+  before = message + separator + "\nnow\n\n" + message
+  after = before + each("", message)
+  _ = search_all("box", before, indexer.usual_segment_bytes)
+  files = index_files()
+  expected = hits_of_new_index(after)
+  for (name, contents) in files {
+    for at in 0..=contents.size {
+      restore_index(files)
+      if at < contents.size {
+        var changed = copy contents
+        changed[at] ^= 1
+        Fs.files["box.index/{name}"] = changed
+      } else {
+        io.remove("box.index/{name}")
+      }
+
+      expect search_all("box", after, indexer.usual_segment_bytes).hits == expected
+    }
+  }
+}
+
+test "a segment of an earlier index doesn't pass for one of this index" {
+  _ = search_all("box", message.replace("red", "now").repeat(2))
+  [(_, stale)] = index_files().filter(((name, _)) => name != "manifest") else panic("one segment")
+  _ = search_all("box", message.repeat(2))
+  Fs.files["box.index/{segments_of("box")[0].checksum.hex(16)}.segment"] = stale
+  expect search_all("box", message.repeat(2))
+    == Answers { update: :repaired, hits: hits_of_new_index(message.repeat(2)) }
+}
+
+// A run that's cut off leaves segments of two versions of the mailbox, and either may come back.
+test "a power cut while several segments are saved never changes what's found" {
+  before = message.repeat(6)
+  after = each(message.repeat(12), message.replace("red", "now").repeat(9))
+  _ = search_all("box", before)
+
+  last_change = 60
+  changes = each(0..=last_change)
+  Disk.power_loss_after = changes
+  var is_cut_off = false
+  _ = search_all("box", after) catch io.Error(_) { is_cut_off = true }
+  if changes == 0 or changes == last_change { expect is_cut_off == (changes == 0) }
+
+  Disk.restart(each(0..3))
+  contents = each(before, after)
+  answers = search_all("box", contents)
+  expect answers.hits == hits_of_new_index(contents)
+}

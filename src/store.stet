@@ -16,6 +16,14 @@ const segment_suffix = ".segment"
 pub type Store { folder: io.Folder, lock: io.Lock }
 
 pub fn open(mailbox: Path) -> Store {
+  claim never uses files except [
+    files.read,
+    io.make_private_folders,
+    io.Folder.open_to_edit,
+    io.Folder.lock,
+  ]
+  claim if succeeds { io.Folder.lock returned _ }
+
   // The index gives away what the mail says, so only its owner may look inside.
   path: Path = "{mailbox}{folder_suffix}"
   io.make_private_folders(path)
@@ -69,9 +77,13 @@ pub fn Store.check_segments(self, index: Manifest) {
 
 // Removes the segments of earlier indexes, and whatever a run that was killed left behind.
 pub fn Store.remove_leftovers(self, index: Manifest) {
+  claim before io.Folder.remove(_, name) {
+    every saved in index.segments { name != segment_name(saved.checksum) }
+  }
+
   in_use = Set.of(index.segments.map(saved => segment_name(saved.checksum)))
   for name in @folder.list_names() {
-    is_unused = name.ends_with(segment_suffix) and not in_use.has(name)
-    if is_unused or file_trees.is_unfinished(name) { @folder.remove(name, durable: false) }
+    is_ours = name.ends_with(segment_suffix) or file_trees.is_unfinished(name)
+    if is_ours and not in_use.has(name) { @folder.remove(name, durable: false) }
   }
 }

@@ -22,6 +22,18 @@ touch -r stamp mail/inbox
 "$PROGRAM" search dog mail/inbox 2> err | grep -q Hello
 grep -q rebuilt err
 
+# Nothing is written to the mailbox, even if the index's files have been replaced by links to it.
+cp mail/inbox original
+for file in mail/inbox.index/*; do ln -f mail/inbox "$file"; done
+"$PROGRAM" index mail/inbox | grep -q damaged
+cmp mail/inbox original
+
+for file in mail/inbox.index/*; do ln -sf ../inbox "$file"; done
+code=0
+"$PROGRAM" index mail/inbox || code=$?
+[ "$code" = 2 ]
+cmp mail/inbox original
+
 # A pipe has no offsets, so it's refused without waiting for a writer.
 mkfifo pipe
 code=0
