@@ -161,6 +161,43 @@ test "after any changes, an index finds what a new one does" (steps: Steps, is_r
   }
 }
 
+// Pieces that make separators of every form, whole or broken, and lines that only look like them.
+table Scrap | text: Str {
+  separator | separator
+  unended   | "From a@b Tue Mar  5 10:00:00 2024"
+  bare      | "From "
+  address   | "From a@b"
+  dash      | "From -"
+  quote     | ">"
+  space     | " "
+  lf        | "\n"
+  cr        | "\r"
+  red       | "red"
+}
+
+type Deliveries = List<List<Scrap>> where it.size <= 6
+
+test "however mail is broken up, messages begin on a From line and fill the mailbox" (
+  deliveries: Deliveries,
+) {
+  var contents = "" + separator
+  for scraps in deliveries {
+    for scrap in scraps { contents.add(scrap.text) }
+    hits = search_all("box", contents).hits
+    expect hits == hits_of_new_index(contents)
+
+    var reached = 0
+    for hit in hits[0] {
+      expect hit.entry.offset == reached and (reached == 0 or contents[reached - 1] == '\n')
+      reached = hit.entry.end
+      stored = mailbox.read_stored(io.open("box"), hit.entry.offset, hit.entry.end)
+      expect mailbox.unpack(stored) succeeds
+    }
+
+    expect reached == contents.size
+  }
+}
+
 // Puts back the index's files, and no others.
 fn restore_index(files: [(Text, List<u8>)]) {
   io.remove_tree("box.index")

@@ -123,6 +123,24 @@ test "a search lists each match's date, sender and subject" with scenarios {
   })
 }
 
+test "a result is one line of five columns, whatever its message has or lacks" with scenarios {
+  with_tool(() => {
+    write_file("inbox", "From a@b\nDate: soon\nSubject: =?utf-8?Q?a=09b=0Ac=1B[2J?=\n\nfox\n")
+    expect run_command("search fox inbox").stdout == "inbox\t1\t-\t\ta b c\u{fffd}[2J\n"
+  })
+}
+
+test "a date long ago or far ahead is saved and shown" with scenarios {
+  year = each(1900, 1969, 2038, 9999)
+  with_tool(() => {
+    write_file("inbox", "From a@b\nDate: 30 Dec {year} 23:59 -0100\n\nfox\n")
+    expect run_command("search fox inbox") == CommandResult {
+      stdout: "inbox\t1\t{year}-12-31 00:59\t\t\n",
+      stderr: "mailindex: inbox: built the index\n",
+    }
+  })
+}
+
 test "a search never answers from a missing, stale or damaged index" with scenarios {
   with_tool(() => {
     expect run_command("search noon inbox")
