@@ -40,6 +40,13 @@ test "a field covers the word, phrase or parentheses after it" {
   expect found_in(messages, "from:(ann lunch)").is_empty()
 }
 
+test "each field finds its own header, and no other" {
+  names: List<Text> = ["subject", "from", "sender", "reply-to", "to", "cc", "bcc"]
+  messages = names.map(name => "{name}: fox\n\n") + ["\nfox", "X-Mailer: fox\n\n"]
+  for i, name in names + ["body"] { expect found_in(messages, "{name}:fox") == [i] }
+  expect found_in(messages, "fox") == [0, 1, 2, 3, 4, 5, 6, 7]
+}
+
 fn reason_for(text: Str) -> Text {
   _ = parse(text) catch e { return e.reason }
   "accepted"

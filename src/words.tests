@@ -16,6 +16,7 @@ test "a word has one spelling, however it's encoded" {
 test "each character of a script without spaces is a word" {
   expect split("東京タワー2F") == ["東", "京", "タ", "ワ", "ー", "2f"]
   expect split("か\u{3099}が") == ["が", "が"]
+  expect split(each("กข", "ກຂ", "កខ", "ကခ", "ひら", "カタ")).size == 2
   expect split("안녕 하세요") == ["안녕", "하세요"]
 }
 
