@@ -100,7 +100,8 @@ fn check_mailbox(file: io.File, saved: Manifest) -> Prefix? {
   proved require saved.adds_up()
   claim never uses files except [files.read]
   claim if succeeds and result is some(settled) {
-    settled.size == manifest.end_of(saved.settled())
+    (last Prefix.fingerprint(_) returned found and found == saved.fingerprint)
+      and settled.size == manifest.end_of(saved.settled())
       and (settled.size < saved.fingerprint.size or saved.fingerprint.begins(settled.bytes))
   }
 
