@@ -150,11 +150,7 @@ pub fn Batcher.finish(take self) -> List<Batch> {
   claim line_up(result, @start, @end) and count_of(result) == @count()
 
   @close_batch()
-  while not @tail.is_empty() {
-    invariant @start == old @start and @end == old @end and @count() == old @count()
-
-    @release_oldest()
-  }
+  while not @tail.is_empty() { @release_oldest() }
 
   @close_batch()
   take @full

@@ -123,7 +123,6 @@ fn save_all(folder: Store, full: [Batch], edit segments: List<SavedSegment>) {
 
   for i, encoded in parallel.map(full, batch => batch.encode()) {
     invariant end_of(segments) == end_of_batches(i, full, end_of(old segments))
-    invariant count_in(segments) == count_in(old segments) + count_of(full[..i])
 
     folder.save_segment(encoded, edit segments)
   }

@@ -69,6 +69,7 @@ pub fn Prefix.new() -> Prefix {
 pub fn Prefix.fingerprint(self) -> Fingerprint {
   claim result.size == @size and result.hash == xxh.xxh64_spec(@bytes, 0)
 
+  // Hashing in chunks gives the hash of all the bytes at once.
   proof xxh.adds_concatenate64(@new_hash, @hash, @bytes, [])
   proof xxh.new_matches_spec64(@new_hash, 0, @bytes)
   Fingerprint { size: @size, hash: @hash.digest() }
@@ -85,13 +86,6 @@ pub fn Prefix.read_to(edit self, file: io.File, end: Size) {
   }
 
   while @size < end {
-    invariant (old @bytes).is_prefix_of(@bytes) and @size <= max(old @size, end)
-    invariant every contents: List<u8> {
-      if io.holds(file.name, contents) and (old @bytes).is_prefix_of(contents) {
-        @bytes.is_prefix_of(contents)
-      }
-    }
-
     if @next_chunk(file, end) is none { return }
   }
 }

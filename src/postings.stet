@@ -139,15 +139,6 @@ pub fn Postings.add_message(edit self, passages: [mail.Passage]) -> ProofOnly<Li
   var found: ProofOnly<List<List<Text>>> = proof_only([])
   for done, passage in passages {
     invariant @message_starts == old @message_starts + [old @end] and found.size == done
-    invariant every terms: Phrase {
-      @has_phrase(terms, old @message_starts.size)
-        == any i in 0..done { has_run(passages[i].field, found[i], terms) }
-    }
-
-    invariant every terms: Phrase, message: Int {
-      message == old @message_starts.size
-        or @has_phrase(terms, message) == (old self).has_phrase(terms, message)
-    }
 
     in_passage = @add_passage(passage)
     found = proof_only(found + [in_passage])

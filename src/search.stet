@@ -49,6 +49,7 @@ pub fn find(wanted: Query, index: Manifest, folder: Store) -> List<Hit> {
         <= first_number
     }
 
+    // A later segment's hits have higher numbers, so they leave the earlier segments' hits right.
     invariant every place: Size, whole: Segment {
       if place < done and index.segments[place].layout.reads_as(whole) {
         are_right_about(hits, wanted, whole, first_number_of(index.segments, place))

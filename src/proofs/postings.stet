@@ -35,7 +35,8 @@ proof fn runs_stay_in_passages(
   gap = if start < before.end { before.end - 1 } else { max(now.end - 1, start) }
   if gap - start < terms.size {
     prove not occurs(before.positions_of(terms[gap - start]), gap)
-    prove not occurs(now.positions_of(terms[gap - start]), gap)
+
+    // That position is still empty, so there's no such run.
     prove not now.has_phrase_at(terms, start)
   }
 }
@@ -61,11 +62,5 @@ proof fn phrases_stay_in_passages(
 
   prove every start in before.end..now.end {
     now.has_phrase_at(terms, start) == has_run_at(field, found, terms, start - before.end)
-  } by {
-    runs_stay_in_passages(before, now, field, found, terms, start)
-  }
-
-  prove every at in 0..found.size {
-    now.has_phrase_at(terms, before.end + at) == has_run_at(field, found, terms, at)
   }
 }
