@@ -24,7 +24,8 @@
 - Messages are numbered from 1 in each mailbox, and results come in that order.
 - If `show` finds that the mailbox has changed, it rebuilds the index and prints no message, since
   the number may now stand for another one.
-- If the mailbox is rewritten while a command reads it, the command fails and says to try again.
+- If the mailbox is rewritten while a command reads it, the command either answers for one version
+  of it, or fails and says to try again.
 - A word is a run of letters and digits, and is matched whole. Accents count, so `cafe` doesn't find
   `café`. Each character of Chinese, Japanese, Thai, Lao, Khmer and Burmese is a word, so a run of
   them in a query is a phrase.
@@ -36,7 +37,7 @@
 - A message with no readable Date shows its separator line's date, or else `-`. A date with no known
   zone is taken as UTC.
 - Control characters in mail are printed as U+FFFD, except by `show --raw`.
-- A mailbox has to be a regular file whose first line that isn't blank is a separator. An empty one
-  has no messages. If one mailbox fails, the others are still handled.
+- A mailbox has to be a regular file whose first line that isn't blank is a separator, with nothing
+  before "From ". An empty one has no messages. If one mailbox fails, the others are still handled.
 - `MAILBOX.index` is skipped on a command line that also names `MAILBOX`, so `mail/*` works.
 - The index's folder is made for its owner alone, and runs on one mailbox take turns.

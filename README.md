@@ -45,24 +45,45 @@ of memory to index, and its index took 1 GB. A search took about 2 s with the fi
 cache. Most of that is the fingerprint, which reads the whole mailbox each time.
 
 ## What's proved, and what's tested
-Proved:
-- Given the words' positions, a phrase finds exactly the messages in which a run of consecutive
-  positions with its words begins. That the positions are right, and that no run crosses from one
-  field, part or message to another, is only tested.
-- `and`, `or` and `not` give exactly the intersection, union and difference of a segment's message
-  numbers. Parsing a query, and joining the segments' results, are only tested.
-- A saved index is only used or extended if the fingerprint just taken equals the one that it
-  recorded. That this fingerprint covers the right bytes is only tested. It's a 64-bit xxHash, which
+Proved, with where each proof stops:
+- **Phrases.** A phrase finds a message exactly if its words stand one after another in one header
+  or text part of that field. No run crosses into the next header, part or message. The proof begins
+  from the words that were found in each, so decoding mail and finding its words are only tested.
+- **Operators.** `and`, `or` and `not` give exactly the intersection, union and difference. Turning
+  what you type into a query is only tested.
+- **Results.** A search asks each segment of the index for every word that could change its answer.
+  It lists just the messages that match, once each and in order, with their own numbers and saved
+  details. `show` reads the bytes at the offset that's saved for that number. These proofs suppose
+  that a segment reads back as it was saved, which is only tested, as is printing.
+- **Offsets.** As mail is indexed, each message begins where the one before it ends, within a segment
+  and across two, and none that was read is dropped. The segments add up to the fingerprint's size,
+  unless they hold no mail. That these boundaries are the separator lines is only tested. The proof
+  also relies on the first check below.
+- **Fingerprints.** If the mailbox holds still during a command, an undamaged index is kept or
+  extended exactly when all the bytes up to its last offset still have the hash that it recorded, and
+  the new fingerprint covers the whole mailbox. Even if it doesn't hold still, an index is only
+  extended over bytes that had that hash as they were read. The proof ends with the index that's
+  chosen, so that commands answer from that one is only tested. The hash is a 64-bit xxHash, which
   detects accidents but not a deliberate forgery.
-- Apart from making and locking the index's folder, the program only changes files by saving and
-  removing them inside an open folder. That the mailbox is left as it was is tested.
+- **Files.** Apart from making and locking the index's folder, the program only changes files by
+  saving and removing them inside an open folder. Tidying up never removes a segment of the index
+  that it's told to keep. That the mailbox is left as it was is only tested.
 
-Checked on every call: each page that's read from an index has the right checksum, and a message
-that's shown begins with `From `.
+Checked as the program runs:
+- The mbox library reads all of its input, each message ends after it begins, and the last one ends
+  where the input does. Otherwise the program panics, before it saves the index.
+- Each page that's read from an index has the right checksum, its positions and messages are in
+  order, and its segments add up. Otherwise the index is rebuilt.
+- A message that's shown begins with `From `.
+- If the mailbox's size or either of its times changed during a command, its fingerprint is taken
+  again before anything is printed. A rewrite that keeps the size, within one tick of the disk's
+  clock after the write before it, is only noticed by the next command.
 
 Only tested:
 - Each offset is where its separator line begins, including past 4 GiB (`slow/large.py`).
 - An extended index finds what a new one does, even if the mailbox was cut off at any byte.
-- Decoding, splitting into words, and saving and reading the index. `test/reference.py` checks these
-  on mail that Python's libraries wrote.
-- Kills, power cuts, failing disks, two runs at once, and a mailbox that changes during a run.
+- Decoding, splitting into words, and saving and reading the index. `src/search.tests` compares whole
+  searches with reading each message, and `test/reference.py` does so on mail that Python's libraries
+  wrote. One test fails if a sample's saved bytes change without a new format number.
+- Kills, power cuts, failing disks, damage to any byte of an index, two runs at once, and a mailbox
+  that changes during a run.
