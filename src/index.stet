@@ -72,9 +72,9 @@ fn refresh(folder: Store, file: io.File, segment_bytes: Size) -> Index {
 
   // Nor is one thrown away while they do, so appended mail never has it rebuilt.
   claim every contents: List<u8> {
-    if succeeds and io.holds(file.name, contents) and result.update is :rebuilt {
-      last Store.read_manifest(_) returned some(recorded)
-        and not recorded.fingerprint.begins(contents)
+    if succeeds and io.holds(file.name, contents) and result.update is not :kept | :extended {
+      last Store.read_manifest(_) returned found
+        and not (found is some(recorded) and recorded.fingerprint.begins(contents))
     }
   }
 
