@@ -25,6 +25,12 @@ test "a manifest whose segments don't add up to its fingerprint is damaged" {
   expect (decode(manifest.encode()) is not none) == (size == 90)
 }
 
+test "an index of format 1 isn't trusted, since its offsets may be wrong" {
+  body = bytes.encode(Manifest { fingerprint: Fingerprint { size: 0, hash: 0 }, segments: [] })
+  saved = concat(["mailindex 1, Unicode {unicode.version}\n", xxh.xxh64(body).le_bytes(), body])
+  expect decode(saved) is none
+}
+
 // An index that was saved by other rules passes its checksums, and then misses messages. So if this
 // fails, raise the number in `format_line`, and record it here with the new checksum.
 test "the same mail is saved as the same bytes, for as long as the format keeps its number" {
