@@ -20,6 +20,15 @@ test "each character of a script without spaces is a word" {
   expect split("안녕 하세요") == ["안녕", "하세요"]
 }
 
+test "half-width kana are the same words as full-width ones" {
+  expect split("ﾃﾞｰﾀ ｺﾋﾟｰOK") == ["デ", "ー", "タ", "コ", "ピ", "ー", "ok"]
+}
+
+test "Turkish words are found in either case" {
+  expect split("İstanbul İSTANBUL ISTANBUL") == split("istanbul istanbul istanbul")
+  expect split("IŞIK") == split("ışık")
+}
+
 test "the shortcut for ASCII finds the same words" (text: Text) {
   var expected = List<Text>()
   each_unicode_word(text, word => expected.push(word))
