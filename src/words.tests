@@ -29,6 +29,23 @@ test "Turkish words are found in either case" {
   expect split("IŞIK") == split("ışık")
 }
 
+fn is_letter_or_digit(c: Char) -> Bool { role_of(c) is :letter | :whole_word }
+
+test "no letter's case or encoding changes the words around it" {
+  var differing = List<Text>()
+  for code in 0..0x20000 {
+    c = Char.of(u32(code)) else continue
+    if not is_letter_or_digit(c) { continue }
+
+    for text in ["{c}", "a{c}b", "カ{c}カ"] {
+      spellings = [unicode.upper(text), unicode.lower(text), unicode.nfkc(text), unicode.nfkd(text)]
+      if spellings.any(other => split(other) != split(text)) { differing.push(text) }
+    }
+  }
+
+  expect (differing.size, differing.first_items(20).join(" ")) == (0, "")
+}
+
 test "the shortcut for ASCII finds the same words" (text: Text) {
   var expected = List<Text>()
   each_unicode_word(text, word => expected.push(word))
