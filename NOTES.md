@@ -28,7 +28,7 @@
   of it, or fails and says to try again.
 - A word is a run of letters and digits, and is matched whole. Accents count, so `cafe` doesn't find
   `café`. Each character of Chinese, Japanese, Thai, Lao, Khmer and Burmese is a word, so a run of
-  them in a query is a phrase.
+  them in a query is a phrase. The Turkish İ and ı count as i.
 - `body` covers every text part, including each alternative, attached text files, and the subject,
   addresses and text of attached messages. HTML is searched without its tags, scripts and styles.
 - A phrase doesn't run from one text part into the next, or between two headers of the same name.

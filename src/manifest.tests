@@ -39,7 +39,7 @@ test "the same mail is saved as the same bytes, for as long as the format keeps 
     text = """
       Date: 5 Mar 2024 10:00 +0200
       From: =?utf-8?Q?Ren=C3=A9?= <r{n}@a.org>
-      Subject: Straße 東京 ﬁle it's_{n}
+      Subject: Straße 東京 ﾃﾞｰﾀ İ ﬁle it's_{n}
       Content-Type: text/html; charset=utf-8
 
       <p>a{n}<b>b</b></p>c&amp;d
@@ -55,5 +55,5 @@ test "the same mail is saved as the same bytes, for as long as the format keeps 
   encoded = built.encode()
   expect encoded.layout.entries.size > 1 and encoded.layout.terms.size > 1
   expect (format_line.cut(',').0, xxh.xxh64(encoded.contents).hex(16))
-    == ("mailindex 2", "76a5a8315f3df844")
+    == ("mailindex 3", "4b05a4d57a3d454c")
 }

@@ -51,13 +51,31 @@ pub fn each_word(text: Str, found: fn(Str)) {
   }
 }
 
+// Folding comes after the split at separators, or it would turn symbols such as ™ into letters. It
+// comes before the split into words, since it can change a character's role, as it does ﾞ's.
 fn each_unicode_word(text: Str, found: fn(Str)) {
+  var run = ""
+  for c in text.chars {
+    match role_of(c) {
+      :letter | :mark | :whole_word => run.push_char(c)
+      :invisible => {}
+      :separator => if not run.is_empty() {
+        each_folded_word(folded(run), found)
+        run.clear()
+      }
+    }
+  }
+
+  each_folded_word(folded(run), found)
+}
+
+fn each_folded_word(text: Str, found: fn(Str)) {
   var word = "", is_whole = false
   for c in text.chars {
     role = role_of(c)
     ends_word = role is :separator | :whole_word or (role is :letter and is_whole)
     if ends_word and not word.is_empty() {
-      found(folded(word))
+      found(word)
       word.clear()
     }
 
@@ -71,11 +89,15 @@ fn each_unicode_word(text: Str, found: fn(Str)) {
     }
   }
 
-  if not word.is_empty() { found(folded(word)) }
+  if not word.is_empty() { found(word) }
 }
 
-// Gives one spelling to words that differ only in case, or in how their characters are encoded.
-fn folded(word: Str) -> Text { unicode.nfkc(unicode.fold_full(unicode.nfkc(word))) }
+// Gives one spelling to texts that differ only in case, or in how their characters are encoded.
+fn folded(text: Str) -> Text {
+  // Turkish pairs I with ı and İ with i, and other languages pair I with i, so all four are one.
+  caseless = unicode.fold_full(unicode.nfkc(text)).replace("ı", "i").replace("i\u{307}", "i")
+  unicode.nfkc(caseless)
+}
 
 pub fn split(text: Str) -> List<Text> {
   var words = List<Text>()
