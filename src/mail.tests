@@ -46,6 +46,26 @@ test "each text part is decoded, and other parts are left out" {
   expect passages_of(message) == ["body: naïve", "body: one two three", "body: x y"]
 }
 
+fn words_of_page(page: Str, kind: Str = "text/html") -> List<Text> {
+  passages_of("Content-Type: {kind}\n\n{page}")
+}
+
+test "words that a page shows apart aren't run together" {
+  page = each(
+    `red<img src="dot.png">fox`,
+    `<span style="display:block">red</span>fox`,
+    `<span style="display:none">red</span>fox`,
+    `<a style="display:inline-block">red</a><a style="display:inline-block">fox</a>`,
+    `<div style="display:flex"><span>red</span><span>fox</span></div>`,
+  )
+  expect words_of_page(page) == ["body: red fox"]
+}
+
+test "HTML for AMP or for a watch is read as HTML" {
+  kind = each("text/x-amp-html", "text/watch-html")
+  expect words_of_page("<style>p\{color:red}</style><p>caf&eacute;</p>", kind) == ["body: café"]
+}
+
 test "an attached message is part of the body" {
   inner = "From: eve@d.org\nSubject: old news\n\nhello"
   attached = each(
