@@ -31,6 +31,7 @@
   them in a query is a phrase. The Turkish İ and ı count as i.
 - `body` covers every text part, including each alternative, attached text files, and the subject,
   addresses and text of attached messages. HTML is searched without its tags, scripts and styles.
+  Its words are parted by blocks, pictures and buttons, as its tags and `style` attributes make them.
 - A phrase doesn't run from one text part into the next, or between two headers of the same name.
 - A query is refused if it has an unknown field, a word that begins with a dash, a word or phrase
   with no letters or digits, or parentheses nested about 500 deep.

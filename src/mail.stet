@@ -1,9 +1,8 @@
 // Decodes one message into the text that can be searched.
-import html
 import system
 import zone
 import extra/mime
-import html/appearance
+import ./html_text
 
 // The places that a query can name.
 pub table Field | header: Str? {
@@ -115,26 +114,8 @@ pub fn readable(bytes: [u8]) -> Readable {
 
 fn text_of(part: mime.Part) -> Text {
   text = part.text_lossy()
-  if part.headers.content_type() == "text/html" { text_of_html(text) } else { text }
-}
-
-// Returns a page's text, without its tags, scripts and styles.
-fn text_of_html(page: Str) -> Text {
-  var text = "", is_code = false
-  for token in html.tokenizer(page) {
-    match token {
-      :start(tag) => {
-        is_code = tag.name is "script" | "style"
-        if appearance.separates_words(tag.name) { text.push('\n') }
-      }
-      :end(name) => {
-        is_code = false
-        if appearance.separates_words(name) { text.push('\n') }
-      }
-      :text(piece) => if not is_code { text.add(piece) }
-      :comment(_) => {}
-    }
+  match part.headers.content_type() {
+    "text/html" | "text/x-amp-html" | "text/watch-html" => html_text.text_of(text)
+    else => text
   }
-
-  text
 }

@@ -107,6 +107,11 @@ test "a page has the words that its layout shows, however its elements nest" (no
   expect words_of_page(page.source()) == passages_of("\n{page.shown()}")
 }
 
+test "tags that are left open, or were never opened, neither join words nor break them" {
+  expect words_of_page(`<span style="display:block"><b>red</span>f</b>o</span>x</p>tea`)
+    == ["body: red fox tea"]
+}
+
 test "HTML for AMP or for a watch is read as HTML" {
   kind = each("text/x-amp-html", "text/watch-html")
   expect words_of_page("<style>p\{color:red}</style><p>caf&eacute;</p>", kind) == ["body: café"]
