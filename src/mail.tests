@@ -117,6 +117,13 @@ test "HTML for AMP or for a watch is read as HTML" {
   expect words_of_page("<style>p\{color:red}</style><p>caf&eacute;</p>", kind) == ["body: café"]
 }
 
+test "a word that the sender's program wrapped is put together again" {
+  expect passages_of("Content-Type: text/plain; format=flowed; DelSp=Yes\n\nDampf \nschiff  \nahoi")
+    == ["body: dampfschiff ahoi"]
+  expect passages_of("Content-Type: text/plain; format=flowed\n\nDampf \nschiff")
+    == ["body: dampf schiff"]
+}
+
 test "an attached message is part of the body" {
   inner = "From: eve@d.org\nSubject: old news\n\nhello"
   attached = each(
