@@ -116,6 +116,33 @@ fn text_of(part: mime.Part) -> Text {
   text = part.text_lossy()
   match part.headers.content_type() {
     "text/html" | "text/x-amp-html" | "text/watch-html" => html_text.text_of(text)
+    "text/plain" if has_parameter(part, "format", "flowed") and has_parameter(part, "delsp", "yes") =>
+      unwrapped(text)
     else => text
   }
+}
+
+fn has_parameter(part: mime.Part, name: Str, value: Str) -> Bool {
+  part.headers.param_lossy("Content-Type", name) is some(found) and found.equals_no_case_ascii(value)
+}
+
+// Joins the lines that the sender wrapped by adding a space and a line break, perhaps in the middle
+// of a word (RFC 3676).
+fn unwrapped(flowed: Str) -> Text {
+  var text = "", wrapped_depth: Size? = none
+  for i, line in flowed.lines() {
+    depth = line.bytes.skip(0, ">")
+    content = line[depth..].trim_prefix(" ")
+    is_signature_line = content == "-- "
+    if wrapped_depth != depth or is_signature_line {
+      if i > 0 { text.push('\n') }
+      if depth > 0 { text.add("{line[..depth]} ") }
+    }
+
+    is_wrapped = content.ends_with(" ") and not is_signature_line
+    text.add(if is_wrapped { content.trim_suffix(" ") } else { content })
+    wrapped_depth = if is_wrapped { depth } else { none }
+  }
+
+  text
 }

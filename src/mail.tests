@@ -124,6 +124,10 @@ test "a word that the sender's program wrapped is put together again" {
     == ["body: dampf schiff"]
 }
 
+test "a wrapped line doesn't run into a signature, or into another level of quoting" {
+  expect unwrapped("> red \nfox \n-- \nAnn") == "> red\nfox\n-- \nAnn"
+}
+
 table Piece | text: Str {
   letter    | "x"
   accented  | "é"
