@@ -214,6 +214,14 @@ test "a decoded message has no markup or control characters, and names its attac
   })
 }
 
+test "a message keeps its header after a quoted copy of its separator line" with scenarios {
+  with_tool(() => {
+    (separator, some(rest)) = invoice.cut('\n') else panic("it has several lines")
+    write_file("inbox", "{lunch}{reply}{separator}\n>>{separator}\n{rest}")
+    expect run_command("search 'subject:invoice soups' inbox").stdout == invoice_line
+  })
+}
+
 test "a number from before the mailbox changed isn't trusted" with scenarios {
   with_tool(() => {
     _ = run_command("index inbox")
