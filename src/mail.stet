@@ -116,14 +116,16 @@ fn text_of(part: mime.Part) -> Text {
   text = part.text_lossy()
   match part.headers.content_type() {
     "text/html" | "text/x-amp-html" | "text/watch-html" => html_text.text_of(text)
-    "text/plain" if has_parameter(part, "format", "flowed") and has_parameter(part, "delsp", "yes") =>
-      unwrapped(text)
+    "text/plain"
+      if has_parameter(part, "format", "flowed") and has_parameter(part, "delsp", "yes") =>
+        unwrapped(text)
     else => text
   }
 }
 
 fn has_parameter(part: mime.Part, name: Str, value: Str) -> Bool {
-  part.headers.param_lossy("Content-Type", name) is some(found) and found.equals_no_case_ascii(value)
+  part.headers.param_lossy("Content-Type", name) is some(found)
+    and found.equals_no_case_ascii(value)
 }
 
 // Joins the lines that the sender wrapped by adding a space and a line break, perhaps in the middle

@@ -172,6 +172,23 @@ test "an attached message is part of the body" {
     == ["body: old news", "body: eve d org", "body: hello"]
 }
 
+type QuoteDepths = List<QuoteDepth> where it.size <= 3
+
+test "old separator lines before a header change nothing, even in an attached message" (
+  depths: QuoteDepths,
+) {
+  before = depths.map(depth => ">".repeat(depth) + "From a@b Tue Mar  5 10:00:00 2024\n").join("")
+  inner = "From: eve@d.org\nContent-Transfer-Encoding: base64\n\n{codec.base64("hello")}"
+  expect readable(before + inner) == readable(inner)
+
+  attached = "Content-Type: message/rfc822\n"
+  encoded = "{attached}Content-Transfer-Encoding: base64\n\n"
+  expect passages_of(before + inner) == ["from: eve d org", "body: hello"]
+  for message in ["{attached}\n{before}{inner}", encoded + codec.base64(before + inner)] {
+    expect passages_of(message) == ["body: eve d org", "body: hello"]
+  }
+}
+
 test "broken, deep and long messages keep their words" {
   expect passages_of("Content-Type: multipart/mixed; boundary=x\n\nlost") == ["body: lost"]
 
