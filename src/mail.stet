@@ -31,8 +31,7 @@ const limits = mime.Limits { max_header_bytes: system.no_limit, max_parts: syste
 
 // `received_at` is the date on the separator line, for a message that has none of its own.
 pub fn decode(bytes: [u8], received_at: Moment?) -> Decoded {
-  // A malformed message is still worth finding, so this takes whatever could be read.
-  (message, _) = mime.parse(bytes, limits)
+  message = parse(bytes)
   var passages = header_passages(message.headers)
   add_text_parts(edit passages, message, 0)
   summary = Summary {
@@ -42,6 +41,24 @@ pub fn decode(bytes: [u8], received_at: Moment?) -> Decoded {
   }
 
   Decoded { summary, passages }
+}
+
+// A malformed message is still worth finding, so this takes whatever could be read.
+fn parse(bytes: [u8]) -> mime.Part {
+  (message, _) = mime.parse(without_separators(bytes), limits)
+  message
+}
+
+// Mail that has been in another mailbox may still begin with the separator lines that it had there.
+// The parser allows for plain ones, but takes a quoted one to mean that there's no header.
+fn without_separators(bytes: [u8]) -> [u8] {
+  var kept = bytes, rest = bytes
+  while rest[rest.skip(0, ">")..].starts_with("From ") and rest.cut('\n').1 is some(after) {
+    if rest.starts_with(">") { kept = after }
+    rest = after
+  }
+
+  kept
 }
 
 fn date_of(headers: mime.Headers) -> Moment? {
@@ -70,15 +87,15 @@ fn header_passages(headers: mime.Headers) -> List<Passage> {
 fn add_text_parts(edit passages: List<Passage>, part: mime.Part, depth: Int) {
   kind = part.headers.content_type()
   is_message = kind is "message/rfc822" | "message/global"
-  if is_message and part.parts is [attached] {
+  if is_message and part.parts is [attached] and without_separators(part.body).size == part.body.size {
     add_attached_message(edit passages, attached, depth + 1)
-  } else if not part.parts.is_empty() {
+  } else if not is_message and not part.parts.is_empty() {
     for inner in part.parts { add_text_parts(edit passages, inner, depth + 1) }
   } else if is_message and depth < limits.max_depth {
-    // The parser doesn't look inside a message that has a transfer encoding.
+    // The parser doesn't look inside a message that has a transfer encoding, and misreads one
+    // that begins with a quoted separator.
     bytes = part.decoded_body_lossy()
-    (attached, _) = mime.parse(bytes, limits)
-    add_attached_message(edit passages, attached, depth + 1)
+    add_attached_message(edit passages, parse(bytes), depth + 1)
   } else if ["text/", "message/", "multipart/"].any(prefix => kind.starts_with(prefix)) {
     // The last two are delivery reports, and parts that were too broken or too deep to take apart.
     passages.push(Passage { field: :body, text: text_of(part) })
@@ -97,7 +114,7 @@ fn add_attached_message(edit passages: List<Passage>, attached: mime.Part, depth
 // Returns a message as a person would read it: its main headers, one version of its text, and the
 // names of its attachments.
 pub fn readable(bytes: [u8]) -> Readable {
-  (message, _) = mime.parse(bytes, limits)
+  message = parse(bytes)
   var headers = List<(Text, Text)>()
   for name in ["Date"] + Field.all.filter_map(field => field.header) {
     for value in message.headers.get_all(name) {

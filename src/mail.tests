@@ -189,6 +189,10 @@ test "old separator lines before a header change nothing, even in an attached me
   }
 }
 
+test "a From header with a space before its colon isn't taken for a separator" {
+  expect passages_of(each("", ">From a@b\n") + "From : ann\n\nhi") == ["from: ann", "body: hi"]
+}
+
 test "broken, deep and long messages keep their words" {
   expect passages_of("Content-Type: multipart/mixed; boundary=x\n\nlost") == ["body: lost"]
 
