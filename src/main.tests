@@ -214,6 +214,15 @@ test "a decoded message has no markup or control characters, and names its attac
   })
 }
 
+test "a message whose text isn't plain or HTML, or can't be taken apart, is still shown"
+    with scenarios {
+  kind = each("text/enriched", "multipart/mixed; boundary=lost")
+  with_tool(() => {
+    write_file("inbox", "From a@b\nSubject: Hi\nContent-Type: {kind}\n\nred fox\n")
+    expect run_command("show inbox 1").stdout == "Subject: Hi\n\nred fox\n"
+  })
+}
+
 test "a message keeps its header after a quoted copy of its separator line" with scenarios {
   with_tool(() => {
     (separator, some(rest)) = invoice.cut('\n') else panic("it has several lines")
