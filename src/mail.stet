@@ -87,7 +87,9 @@ fn header_passages(headers: mime.Headers) -> List<Passage> {
 fn add_text_parts(edit passages: List<Passage>, part: mime.Part, depth: Int) {
   kind = part.headers.content_type()
   is_message = kind is "message/rfc822" | "message/global"
-  if is_message and part.parts is [attached] and without_separators(part.body).size == part.body.size {
+  if is_message
+      and part.parts is [attached]
+      and without_separators(part.body).size == part.body.size {
     add_attached_message(edit passages, attached, depth + 1)
   } else if not is_message and not part.parts.is_empty() {
     for inner in part.parts { add_text_parts(edit passages, inner, depth + 1) }

@@ -203,6 +203,29 @@ test "broken, deep and long messages keep their words" {
   expect passages_of(many).last() == "body: last"
 }
 
+type Container = mixed | alternative | related
+type Leaf = plain | html | enriched | calendar | broken | picture
+type Body = leaf(Leaf) | parts(Container, List<Body>)
+
+fn Body.source(self, boundary: Str) -> Text {
+  match self {
+    :leaf(:broken) => "Content-Type: multipart/mixed; boundary=lost\n\nfox"
+    :leaf(:picture) => "Content-Type: image/png\n\n"
+    :leaf(kind) => "Content-Type: text/{kind.name}\n\nfox"
+    :parts(kind, inner) => {
+      var text = "Content-Type: multipart/{kind.name}; boundary={boundary}_\n\n"
+      for part in inner { text.add("--{boundary}_\n{part.source("{boundary}x")}\n") }
+      text + "--{boundary}_--\n"
+    }
+  }
+}
+
+test "a message that has text to find has text to show, unless it's in a named file" (body: Body) {
+  message = body.source("x")
+  expect readable(message).texts.any(text => text.contains("fox"))
+    == decode(message, none).passages.any(passage => passage.text.contains("fox"))
+}
+
 test "the date is the message's own, or else the separator's" {
   received = time.parse("2020-01-01T00:00:00Z")
   expect decode("Date: Tue, 5 Mar 2024 10:00 +0200\n\n", received).summary.date
