@@ -37,6 +37,8 @@
   with no letters or digits, or parentheses nested about 500 deep.
 - A message with no readable Date shows its separator line's date, or else `-`. A date with no known
   zone is taken as UTC.
+- `show` prints one version of a message's own text, plain if there is one. Attached files and
+  messages are only named, even if a search found words in them.
 - Control characters in mail are printed as U+FFFD, except by `show --raw`.
 - A mailbox has to be a regular file whose first line that isn't blank is a separator, with nothing
   before "From ". An empty one has no messages. If one mailbox fails, the others are still handled.

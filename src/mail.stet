@@ -124,11 +124,21 @@ pub fn readable(bytes: [u8]) -> Readable {
     }
   }
 
+  var texts = message.body_parts("text/plain").map(part => text_of(part))
+  has_usual_text = not texts.is_empty()
   for part in message.attachments() {
-    headers.push(("Attachment", part.headers.file_name() else part.headers.content_type()))
+    (name, kind) = (part.headers.file_name(), part.headers.content_type())
+
+    // A multipart is only listed here if it was too broken to take apart.
+    is_text = kind.starts_with("multipart/") or (kind.starts_with("text/") and not has_usual_text)
+    if is_text and name is none {
+      texts.push(text_of(part))
+    } else {
+      headers.push(("Attachment", name else kind))
+    }
   }
 
-  Readable { headers, texts: message.body_parts("text/plain").map(part => text_of(part)) }
+  Readable { headers, texts }
 }
 
 fn text_of(part: mime.Part) -> Text {

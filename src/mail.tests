@@ -220,7 +220,7 @@ fn Body.source(self, boundary: Str) -> Text {
   }
 }
 
-test "a message that has text to find has text to show, unless it's in a named file" (body: Body) {
+test "a message that has text to find in its own parts has text to show" (body: Body) {
   message = body.source("x")
   expect readable(message).texts.any(text => text.contains("fox"))
     == decode(message, none).passages.any(passage => passage.text.contains("fox"))
