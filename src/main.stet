@@ -15,6 +15,9 @@ import ./syntax
 // Files are only changed through these calls, so a mailbox is never opened for writing.
 claim never uses files except [files.read, store.open, io.Folder.save, io.Folder.remove]
 
+// Results are only printed by the call that reports a failure, so the exit code can reflect it.
+claim never uses Stdout except [io.write_stdout, cli.read]
+
 // The exit codes are grep's.
 const exit_no_match: u8 = 1
 const exit_trouble: u8 = 2
