@@ -16,11 +16,14 @@ import ./syntax
 claim never uses files except [files.read, store.open, io.Folder.save, io.Folder.remove]
 
 // Results are only printed by the call that reports a failure, so the exit code can reflect it.
-claim never uses Stdout except [io.write_stdout, cli.read]
+claim never uses Stdout except [io.write_stdout, cli.read, cli.report]
 
 // The exit codes are grep's.
 const exit_no_match: u8 = 1
 const exit_trouble: u8 = 2
+const exit_closed_pipe: u8 = 141
+
+const results_per_write = 1000
 
 // Searches mbox files, through an index that it keeps beside each one.
 type Command =
@@ -62,6 +65,7 @@ fn for_each_mailbox<E: Shown>(named: Mailboxes, handle: fn(cli.File) fails io.Er
   for mailbox in without_indexes(named) {
     handle(mailbox) catch failure {
       exit_code = match failure {
+        io.Error { reason: :closed, .. } => return exit_closed_pipe
         io.Error(e) => report(e.unquoted())
         else => report("{name_of(mailbox)}: {failure}")
       }
@@ -77,7 +81,7 @@ fn index_mailbox(mailbox: cli.File) {
     "{fresh.update.description} ({fresh.manifest.message_count().with_noun("message", "messages")})"
   })
 
-  Console.print("{name_of(mailbox)}: {done}")
+  io.write_stdout("{name_of(mailbox)}: {done}\n")
 }
 
 fn search_mailboxes(text: Str, mailboxes: Mailboxes) -> u8 {
@@ -91,7 +95,10 @@ fn search_mailboxes(text: Str, mailboxes: Mailboxes) -> u8 {
     })
 
     report_update(name, update)
-    for hit in hits { Console.print(display.result_line(name, hit, local)) }
+    for run in hits.chunks(results_per_write) {
+      io.write_stdout(run.map(hit => "{display.result_line(name, hit, local)}\n").join(""))
+    }
+
     if not hits.is_empty() { has_match = true }
   })
 
@@ -121,7 +128,7 @@ fn show_message(named: cli.File, number: Int, options: Show) {
   if options.raw {
     io.write_stdout(message)
   } else {
-    Console.print(display.message_text(mail.readable(unpack(message))))
+    io.write_stdout(display.message_text(mail.readable(unpack(message))) + "\n")
   }
 }
 
