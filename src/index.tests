@@ -78,6 +78,22 @@ test "a rewrite during a command is noticed even if it keeps the size and the ti
   ) fails Rewritten {}
 }
 
+// Writes over the mailbox's start, on a disk whose clock hasn't ticked since the last write.
+fn overwrite_within_tick(text: Str) {
+  was = file_details.metadata_of(io.open("box"))
+  io.open_to_write("box").write_at(0, text)
+  FileInfo.stat_of.answer_next(:ok(was))
+}
+
+test "a rewrite during a command is noticed even if it comes just after a delivery" {
+  io.save("box", message)
+  expect with_index(
+    "box",
+    small_segment,
+    (_, _, _) => overwrite_within_tick("From z"),
+  ) fails Rewritten {}
+}
+
 test "a mailbox that's empty for a moment, as it's copied over, isn't indexed twice" {
   _ = search_all("box", message.repeat(5))
   Fs.files["box"] = copy message.repeat(6).bytes
