@@ -94,6 +94,25 @@ test "a rewrite during a command is noticed even if it comes just after a delive
   ) fails Rewritten {}
 }
 
+// The coarsest times are FAT's, which are two seconds apart.
+test "at any point in a tick, a command fails exactly if the mail that it read has changed" {
+  age = each(0ms, 3ms, 999ms, 1999ms)
+  indexed = each("", message, message.repeat(2), separator + "\nfox\n")
+  is_changed = each(true, false)
+  _ = search_all("box", indexed)
+  io.save("box", message.repeat(2))
+  _ = tasks.sleep(age)
+
+  var is_refused = false
+  with_index("box", small_segment, (_, _, _) => {
+    overwrite_within_tick(if is_changed { "From z" } else { "From a" })
+  }) catch Rewritten {} {
+    is_refused = true
+  }
+
+  expect is_refused == is_changed
+}
+
 test "a mailbox that's empty for a moment, as it's copied over, isn't indexed twice" {
   _ = search_all("box", message.repeat(5))
   Fs.files["box"] = copy message.repeat(6).bytes
