@@ -75,9 +75,9 @@ Checked as the program runs:
 - Each page that's read from an index has the right checksum, its positions and messages are in
   order, and its segments add up. Otherwise the index is rebuilt.
 - A message that's shown begins with `From `.
-- If the mailbox's size or either of its times changed during a command, its fingerprint is taken
-  again before anything is printed. A rewrite that keeps the size, within one tick of the disk's
-  clock after the write before it, is only noticed by the next command.
+- If the mailbox's size or either of its times changed during a command, or it was written to in the
+  3 s before, its fingerprint is taken again before anything is printed. A rewrite that moves none of
+  those, as one through a memory map may, is only noticed by the next command.
 
 Only tested:
 - Each offset is where its separator line begins, including past 4 GiB (`slow/large.py`).

@@ -39,7 +39,7 @@ pub fn with_index<T: Owned>(
 
   // Mail programs don't wait for this one. Appending does no harm, but after a rewrite the answer
   // could be a mix of old mail and new. The next run will refuse the index, for the same reason.
-  if mailbox.stamp_of(file) != at_start {
+  if mailbox.stamp_of(file) != at_start or at_start is none {
     var prefix = Prefix.new()
     prefix.read_to(file, index.manifest.fingerprint.size)
     if prefix.fingerprint() != index.manifest.fingerprint { fail Rewritten {} }

@@ -70,7 +70,10 @@ fn overwrite_quietly(at: Size, text: Str) {
 
 test "a rewrite during a command is noticed even if it keeps the size and the time" {
   _ = search_all("box", message)
+  age = each(0s, 1m)  // An older mailbox's times are trusted, and a newer one's aren't.
+  _ = tasks.sleep(age)
   expect with_index("box", small_segment, (_, _, _) => overwrite_quietly(0, "From a")) succeeds
+  _ = tasks.sleep(age)
   expect with_index(
     "box",
     small_segment,

@@ -32,8 +32,14 @@ pub fn open(path: Path) -> io.File {
 // Differs once a file has been written to. A program can put `modified` back, but not `changed`.
 pub data Stamp { size: Int, modified: system.FileTime, changed: system.FileTime }
 
-pub fn stamp_of(file: io.File) -> Stamp {
+// A disk may keep its times in steps of up to two seconds.
+const longer_than_a_tick = 3s
+
+// Returns none if the file was written to so lately that another write could leave the same stamp.
+pub fn stamp_of(file: io.File) -> Stamp? {
+  now = Clock.now()
   details = file_details.metadata_of(file)
+  if details.changed.moment() > now - longer_than_a_tick { return none }
   Stamp { size: details.size, modified: details.modified, changed: details.changed }
 }
 

@@ -1,5 +1,6 @@
 // These tests run the real main on a simulated machine.
 import sim
+import tasks
 import server/scenarios {
   check_all_or_nothing, check_concurrent, CommandResult, read_file, read_file_bytes, run_command,
   write_file,
@@ -303,9 +304,11 @@ test "mail that arrives during a search is found then, or else the next time" wi
 
 test "a mailbox that's rewritten during a search doesn't mix old mail with new" with scenarios {
   operation = each(1..=last_operation)
+  age = each(0s, 1m)  // An older mailbox's times are trusted, and a newer one's aren't.
   with_tool(() => {
     _ = run_command("index inbox")
     write_file("inbox", inbox + lunch)
+    _ = tasks.sleep(age)
 
     // The messages keep their offsets, so only the fingerprint can tell.
     after = (inbox + lunch).replace("noon", "nine") + "\n"
