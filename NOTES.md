@@ -4,9 +4,27 @@
 - **Should Content-Length decide where a message ends?** The spec doesn't name an mbox variant. It's
   ignored, because appended mail could otherwise move earlier offsets, and a sender could hide the
   next message inside theirs. The cost: where a program such as Dovecot stores a body unquoted, a
-  line in it that looks just like a separator, as a git patch's first line does, starts a new message.
+  line in it that looks like a separator starts a new message, with no warning. A git patch's first
+  line does, and so does "From 9:00 to 17:00 in 2024". Then `from:ann fox` misses Ann's mail if fox
+  comes after that line, and `show` stops there.
+- **Is a line such as "From root", with no address or no full date, a separator?** It isn't, since
+  it could be text, so its message becomes part of the body of the one before.
+- **Should `show` take something more lasting than a number?** It refuses a number if it finds that
+  the mailbox has changed. But if another command has rebuilt the index since your search, or the
+  index is missing or unreadable, it prints whichever message has that number now.
 - **May a command skip the fingerprint if the mailbox's size and time are unchanged?** It doesn't,
   since an edit can keep both. So every command reads the whole mailbox once.
+- **Should every command read the mailbox a second time, before it answers?** It only does if the
+  size or times suggest a write, since that doubles a search's time. So a program that rewrites the
+  mailbox through a memory map, during a command, can get it one answer that mixes old mail and new.
+- **Should a query with other programs' syntax be refused?** Only a leading dash is. The rest is
+  punctuation, so `“red fox”` in curly quotes is `red and fox`, `fox*` is `fox`, and `!fox` is `fox`.
+- **Should mail that's marked as deleted be found?** It is, until the mail program compacts the file.
+- **Should more kinds of text be decoded?** Calendars, contact cards and rich text are indexed as
+  they're written, so a word that a calendar folds across two lines is missed. So are words that
+  only a style sheet or `<sup>` sets apart, and the charsets UTF-32 and HZ. ² and ₂ aren't digits.
+- **Should a message's parts be limited?** Only their depth is, so that no words are left out. A
+  hostile message of 10 MB, with millions of parts or 100 encoded layers, takes 1 GB to index.
 
 ## Rules that must always hold
 1. A phrase finds a message only if its words stand one after another, in one field of that message.
@@ -43,4 +61,5 @@
 - A mailbox has to be a regular file whose first line that isn't blank is a separator, with nothing
   before "From ". An empty one has no messages. If one mailbox fails, the others are still handled.
 - `MAILBOX.index` is skipped on a command line that also names `MAILBOX`, so `mail/*` works.
-- The index's folder is made for its owner alone, and runs on one mailbox take turns.
+- The index's folder is made for its owner alone, and runs on one mailbox take turns. If it's there
+  already, its `manifest` and `*.segment` files are taken to be the index's, and may be replaced.

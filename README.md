@@ -22,7 +22,7 @@ Try the Red Fox?
 `index` and `search` take any number of mailboxes. A result is the mailbox, the message's number,
 its date in local time, its sender and its subject, with tabs between them. `show` reads a message
 from its offset and decodes it, and `show --raw` prints its exact bytes. The exit code is 1 if a
-search finds nothing, and 2 for any trouble.
+search finds nothing, and 2 for any trouble. A closed pipe, as with `| head`, ends it quietly with 141.
 
 Every command first checks the mailbox against the index's fingerprint. If mail was appended, the
 index is extended. If anything else changed, or the index is missing or damaged, it's built anew.
@@ -45,10 +45,12 @@ of memory to index, and its index took 1 GB. A search took about 2 s with the fi
 cache. Most of that is the fingerprint, which reads the whole mailbox each time.
 
 ## What's proved, and what's tested
-Proved, with where each proof stops:
+The proofs say that an answer is right if there is one. That a command succeeds when it should is
+only tested. Proved, with where each proof stops:
 - **Phrases.** A phrase finds a message exactly if its words stand one after another in one header
   or text part of that field. No run crosses into the next header, part or message. The proof begins
-  from the words that were found in each, so decoding mail and finding its words are only tested.
+  from the words that were found in each, so decoding mail, finding its words and passing all of
+  them to the index are only tested.
 - **Operators.** `and`, `or` and `not` give exactly the intersection, union and difference. Turning
   what you type into a query is only tested.
 - **Results.** A search asks each segment of the index for every word that could change its answer.
