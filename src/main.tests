@@ -232,6 +232,78 @@ test "a message keeps its header after a quoted copy of its separator line" with
   })
 }
 
+const hours = """
+  From ann@a.org Tue Mar  5 10:00:00 2024
+  From: Ann <ann@a.org>
+  Subject: Hours
+  Content-Length: 53
+
+  Our hours:
+
+  From 9:00 to 17:00 in 2024
+  the fox is in
+
+
+  """
+
+const tea = """
+  From bob@b.org Tue Mar  5 11:00:00 2024
+  From: Bob <bob@b.org>
+  Subject: Tea
+
+  Green, please.
+
+
+  """
+
+test "a sentence that begins with From doesn't cut a message in two" with scenarios {
+  with_tool(() => {
+    write_file("box", hours + tea)
+    expect run_command("search 'from:ann fox' box").stdout
+      == "box\t1\t2024-03-05 10:00\tAnn <ann@a.org>\tHours\n"
+    expect run_command("show box 1") == printed(
+      "Subject: Hours\nFrom: Ann <ann@a.org>\n\n"
+        + "Our hours:\n\nFrom 9:00 to 17:00 in 2024\nthe fox is in\n"
+    )
+    expect run_command("show --raw box 2") == printed(tea)
+  })
+}
+
+test "a separator is the first, or has a time with seconds, or has a header after it"
+    with scenarios {
+  with_tool(() => {
+    write_file(
+      "box",
+      """
+        From ann@a.org
+        Subject: One
+
+        Thanks.
+
+        From - the team
+
+        From bob@b.org
+        came this: a fox
+
+        From bob@b.org
+        Subject: Two
+
+        A fox.
+
+        From cy@c.org Tue Mar  5 12:00:00 2024
+
+        A fox with no header.
+
+        From 10:30 on 5 March 2024 we are free
+
+        """,
+    )
+    query = `"thanks from the team from bob b org came this" or subject:two or "header from 10 30"`
+    expect run_command("search '{query}' box").stdout
+      == "box\t1\t-\t\tOne\nbox\t2\t-\t\tTwo\nbox\t3\t2024-03-05 12:00\t\t\n"
+  })
+}
+
 test "a number from before the mailbox changed isn't trusted" with scenarios {
   with_tool(() => {
     _ = run_command("index inbox")

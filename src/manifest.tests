@@ -25,9 +25,10 @@ test "a manifest whose segments don't add up to its fingerprint is damaged" {
   expect (decode(manifest.encode()) is not none) == (size == 90)
 }
 
-test "an index of format 1 isn't trusted, since its offsets may be wrong" {
+test "an index of format 1 to 6 isn't trusted, since its offsets may be wrong" {
+  line = "mailindex {each(1..=6)}, Unicode {unicode.version}\n"
   body = bytes.encode(Manifest { fingerprint: Fingerprint { size: 0, hash: 0 }, segments: [] })
-  saved = concat(["mailindex 1, Unicode {unicode.version}\n", xxh.xxh64(body).le_bytes(), body])
+  saved = concat([line, xxh.xxh64(body).le_bytes(), body])
   expect decode(saved) is none
 }
 
