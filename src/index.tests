@@ -41,6 +41,26 @@ test "an index can be extended from a mailbox that was cut off at any byte" {
   }
 }
 
+// With a segment for each message, all but the last two are settled.
+test "an index can be extended from any byte of lines that only the next line settles" {
+  start = each("From a@b\n", message.repeat(3))
+  more = "From a@b\nTo: red\n\nFrom - red\nfox\nFrom a@b\nFrom a@b\nFrom: now\n"
+    + "From - 10:00:00\nFrom a@b now\nFrom - 10:00:00\n"
+  _ = search_all("box", start, 1)
+  for size in 1..=more.size {
+    contents = start + more[..size]
+    expect search_all("box", contents, 1)
+      == Answers { update: :extended, hits: hits_of_new_index(contents) }
+  }
+
+  expect hits_of_new_index(more)[0].map(hit => more[hit.entry.offset..hit.entry.end]) == [
+    "From a@b\nTo: red\n\nFrom - red\nfox\nFrom a@b\n",
+    "From a@b\nFrom: now\n",
+    "From - 10:00:00\nFrom a@b now\n",
+    "From - 10:00:00\n",
+  ]
+}
+
 test "a change to any byte has the index rebuilt, even if mail was appended too" {
   before = "\n" + message.repeat(4)
   appended = each("", message)
@@ -211,6 +231,8 @@ table Scrap | text: Str {
   lf        | "\n"
   cr        | "\r"
   red       | "red"
+  colon     | ":"
+  time      | " 10:00:00"
 }
 
 type Deliveries = List<List<Scrap>> where it.size <= 6

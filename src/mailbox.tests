@@ -20,30 +20,78 @@ fn messages_from(file: io.File, start: Size) -> List<Message> {
   messages
 }
 
-table Line    | text: Str                                    | is_separator: Bool {
-  separator   | "From ann@a.org Tue Mar  5 10:00:00 2024\n"  | true
-  windows     | "From ann@a.org Tue Mar  5 10:00:00 2024\r\n" | true
-  thunderbird | "From - Tue Mar 05 10:00:00 2024\n"          | true
-  quoted      | ">From ann@a.org Tue Mar  5 10:00:00 2024\n" | false
-  prose       | "From here on, it's downhill.\n"             | false
-  header      | "From: Zoë <zoe@a.org>\n"                    | false
-  length      | "Content-Length: 41\n"                       | false
-  blank       | "\n"                                         | false
-  blank_crlf  | "\r\n"                                       | false
+// A `doubtful` line has a separator's form, but no time with seconds.
+type Kind = timed | doubtful | header | other
+
+table Line    | text: Str                                    | kind: Kind {
+  separator   | "From ann@a.org Tue Mar  5 10:00:00 2024\n"  | :timed
+  windows     | "From ann@a.org Tue Mar  5 10:00:00 2024\r\n" | :timed
+  thunderbird | "From - Tue Mar 05 10:00:00 2024\n"          | :timed
+  early       | "From - 9:00:00\n"                           | :timed
+  hours       | "From 9:00 to 17:00 in 2024\n"               | :doubtful
+  almost      | "From - :00:00 9:0:00 9:00:0 9:00.00\n"      | :doubtful
+  team        | "From - the team\r\n"                        | :doubtful
+  address     | "From bob@b.org\n"                           | :doubtful
+  bare        | "From \n"                                    | :doubtful
+  header      | "From: Zoë <zoe@a.org>\n"                    | :header
+  length      | "Content-Length: 41\n"                       | :header
+  clock       | "9:00:00\n"                                  | :header
+  quoted      | ">From ann@a.org Tue Mar  5 10:00:00 2024\n" | :other
+  prose       | "From here on, it's downhill.\n"             | :other
+  timed_prose | "From 9:00:00 on\n"                          | :other
+  root        | "From root\n"                                | :other
+  two_words   | "came this: a fox\n"                         | :other
+  underscore  | "X_Y: z\n"                                   | :other
+  accent      | "Zoë: hi\n"                                  | :other
+  no_name     | ": hi\n"                                     | :other
+  blank       | "\n"                                         | :other
+  blank_crlf  | "\r\n"                                       | :other
 }
 
-test "each offset is where a separator line begins" (blank_lines: u8, lines: List<Line>) {
-  var contents = "\n".repeat(blank_lines), offsets = List<Size>()
-  for line in [Line.separator] + lines {
-    if line.is_separator { offsets.push(contents.size) }
-    contents.add(line.text)
+// Returns the messages in these lines, which begin at the offset `start`.
+fn messages_in(lines: [Line], start: Size) -> List<(Size, Size, Text)> {
+  var messages = List<(Size, List<Line>)>(), offset = start
+  for i, line in lines {
+    is_before_header = lines.get(i + 1)?.kind == :header
+    if i == 0 or line.kind is :timed or (line.kind is :doubtful and is_before_header) {
+      messages.push((offset, []))
+    }
+
+    messages[messages.size - 1].1.push(line)
+    offset += line.text.size
   }
 
-  file = file_of(contents)
+  messages.map(((at, stored)) => {
+    // The empty line at a message's end belongs to the mailbox's format, as the quoting does.
+    end = if stored.last() is some(:blank | :blank_crlf) { stored.size - 1 } else { stored.size }
+    text = stored[1..end].map(line => line.text.trim_prefix(">")).join("")
+    (at, at + stored.sum(line => line.text.size), text)
+  })
+}
+
+fn expect_messages_of(lines: [Line], blank_lines: Size) {
+  file = file_of("\n".repeat(blank_lines) + lines.map(line => line.text).join(""))
   messages = messages_from(file, 0)
-  expect messages.map(message => message.offset) == offsets
-  expect messages.map(message => message.end) == offsets[1..] + [contents.size]
-  for number, offset in offsets { expect messages_from(file, offset) == messages[number..] }
+  expect messages.map(message => (message.offset, message.end, "{message.bytes.utf8_lossy()}"))
+    == messages_in(lines, blank_lines)
+  for number, message in messages {
+    expect messages_from(file, message.offset) == messages[number..]
+    expect unpack(read_stored(file, message.offset, message.end)) == message.bytes
+  }
+}
+
+test "each offset is where a separator line begins, and every other line is in its message" (
+  blank_lines: u8,
+  lines: List<Line>,
+) {
+  expect_messages_of([each(Line.separator, :address)] + lines, blank_lines)
+}
+
+test "whether a line is a separator depends on it and the next, and not on the one before" {
+  before = each(Line.blank, :blank_crlf, :header, :team)
+  for line in Line.all {
+    for next in Line.all { expect_messages_of([:address, before, line, next], 0) }
+  }
 }
 
 test "offsets are exact where a separator straddles two chunks" {
@@ -54,6 +102,15 @@ test "offsets are exact where a separator straddles two chunks" {
     == [0, second]
   expect messages_from(file_of("\n".repeat(second) + separator), 0).map(message => message.offset)
     == [second]
+}
+
+test "a line is settled by the next one, wherever in them a chunk ends" {
+  lines: List<Line> = [:blank_crlf, :address, each(Line.length, :two_words)]
+  in_first_chunk = each(0..=lines.sum(line => line.text.size))
+  expect_messages_of(
+    [Line.separator] + lines,
+    chunk_bytes - Line.separator.text.size - in_first_chunk,
+  )
 }
 
 test "a fingerprint is the hash of just the bytes before its end, however many chunks they fill" {
