@@ -1,14 +1,6 @@
 # Notes
 
 ## Open questions
-- **Should Content-Length decide where a message ends?** The spec doesn't name an mbox variant. It's
-  ignored, because appended mail could otherwise move earlier offsets, and a sender could hide the
-  next message inside theirs. The cost: where a program such as Dovecot stores a body unquoted, a
-  line in it that looks like a separator starts a new message, with no warning. A git patch's first
-  line does, and so does "From 9:00 to 17:00 in 2024". Then `from:ann fox` misses Ann's mail if fox
-  comes after that line, and `show` stops there.
-- **Is a line such as "From root", with no address or no full date, a separator?** It isn't, since
-  it could be text, so its message becomes part of the body of the one before.
 - **Should `show` take something more lasting than a number?** It refuses a number if it finds that
   the mailbox has changed. But if another command has rebuilt the index since your search, or the
   index is missing or unreadable, it prints whichever message has that number now.
@@ -29,16 +21,19 @@
 ## Rules that must always hold
 1. A phrase finds a message only if its words stand one after another, in one field of that message.
 2. `and`, `or` and `not` find the intersection, the union and the difference of what their sides find.
-3. The offset stored for a message is exactly where its separator line begins.
+3. Every byte from the first separator on belongs to exactly one message, and the offset stored for
+   a message is exactly where its separator line begins.
 4. If the mailbox has changed anywhere before the index's last offset, the index is refused and
    rebuilt. It is never extended, and never answers a search.
-5. An index that was extended finds exactly what a newly built one would.
+5. An index that was extended finds exactly what a newly built one would, wherever the mailbox was
+   cut off, even just after a line that only the next one settles.
 6. A crash, a second run or a damaged index never gives a wrong answer.
 7. My mailbox is never written to.
 
 ## Other rules
 - The index's last offset is the mailbox's size when it was indexed, so an edit to the last message
   is a change too. Extending reads the last two messages again, in case one was half delivered.
+- A separator's time with seconds counts wherever it stands in the line, even among more digits.
 - Messages are numbered from 1 in each mailbox, and results come in that order.
 - If `show` finds that the mailbox has changed, it rebuilds the index and prints no message, since
   the number may now stand for another one.

@@ -27,6 +27,18 @@ search finds nothing, and 2 for any trouble. A closed pipe, as with `| head`, en
 Every command first checks the mailbox against the index's fingerprint. If mail was appended, the
 index is extended. If anything else changed, or the index is missing or damaged, it's built anew.
 
+## Where a message starts
+A separator is a line that begins with `From `, and whose rest has a time and a year, is just an
+address, is empty, or has a dash as its first word. It also has to be one of these:
+- the mailbox's first;
+- a line that has a time with seconds, such as `9:00:00`;
+- a line whose next begins like a header, with ASCII letters, digits or hyphens and then a colon.
+
+Any other line is part of the message that it stands in, such as `From 9:00 to 17:00 in 2024` in the
+middle of a letter. Content-Length is ignored. So where a program such as mutt or Dovecot stores a
+body unquoted, a line of it that passes, such as a git patch's first, still splits the message, with
+no warning. And `From root` is always text, so mail after it is part of the message before.
+
 ## Queries
 | Write | To find messages with |
 |-|-|
@@ -82,6 +94,7 @@ Checked as the program runs:
   those, as one through a memory map may, is only noticed by the next command.
 
 Only tested:
+- Which lines are separators, and that every other line stays in its message.
 - Each offset is where its separator line begins, including past 4 GiB (`slow/large.py`).
 - An extended index finds what a new one does, even if the mailbox was cut off at any byte.
 - Decoding, splitting into words, and saving and reading the index. `src/search.tests` compares whole

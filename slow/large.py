@@ -28,6 +28,8 @@ prose = b" ".join(b"w%d" % (n * n % 997) for n in range(2000)) + b"\n"
 check("offsets past 4 GiB", [SEPARATOR + b"\n" + prose] * 460_000, 460_000)
 check("one message of 300 MB", [SEPARATOR, b"\n"] + [prose] * 31_000, 1)
 check("five million empty messages", [SEPARATOR * 1000] * 5000, 5_000_000)
+check("five million lines like separators", [SEPARATOR] + [b"\nFrom a@b\n" * 1000] * 5000, 1)
+check("a line that takes 100 MB to settle", [SEPARATOR, b"From a@b\n", b"a" * 10**8, b":\n"], 2)
 check("ten million different words", [SEPARATOR, b"\n"] + [b"x%d\n" % n for n in range(10**7)], 1)
 check("one very long word", [SEPARATOR, b"\na", "\u0301\u0323".encode() * 2_000_000, b"\n"], 1)
 check("a very long query", [], 0, " or ".join(["needle"] + [f"q{n}" for n in range(10_000)]))

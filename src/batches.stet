@@ -4,7 +4,7 @@ import ./segment { Segment }
 
 // The last segment has just this many messages, and is read again when the mailbox grows. The last
 // message may have been half delivered. If it was cut off in its separator line, that line may even
-// turn out to be text of the message before it, as when "From " becomes "From now on".
+// turn out to be text of the message before it, as when "From 9:00:00 2024" gains another digit.
 const tail_messages = 2
 
 // Whether the messages take up all of `start..end`, each one ending where the next begins.

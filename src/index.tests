@@ -45,7 +45,7 @@ test "an index can be extended from a mailbox that was cut off at any byte" {
 test "an index can be extended from any byte of lines that only the next line settles" {
   start = each("From a@b\n", message.repeat(3))
   more = "From a@b\nTo: red\n\nFrom - red\nfox\nFrom a@b\nFrom a@b\nFrom: now\n"
-    + "From - 10:00:00\nFrom a@b now\nFrom - 10:00:00\n"
+    + "From - 10:00:00\nFrom 9:00:00 20245\nFrom - 10:00:00\n"
   _ = search_all("box", start, 1)
   for size in 1..=more.size {
     contents = start + more[..size]
@@ -56,7 +56,7 @@ test "an index can be extended from any byte of lines that only the next line se
   expect hits_of_new_index(more)[0].map(hit => more[hit.entry.offset..hit.entry.end]) == [
     "From a@b\nTo: red\n\nFrom - red\nfox\nFrom a@b\n",
     "From a@b\nFrom: now\n",
-    "From - 10:00:00\nFrom a@b now\n",
+    "From - 10:00:00\nFrom 9:00:00 20245\n",
     "From - 10:00:00\n",
   ]
 }

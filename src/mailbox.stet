@@ -4,6 +4,7 @@ import io
 import system
 import xxh
 import extra/mbox
+import ./splitter { Splitter }
 
 const chunk_bytes = 256 << 10
 
@@ -24,8 +25,8 @@ pub fn open(path: Path) -> io.File {
     fail file.error(if kind is :folder { :is_folder } else { :not_file })
   }
 
-  var reader = Reader.new(file.size())
-  _ = reader.next(file)
+  var source = Reader.new(file.size()).source
+  splitter.check_start(() => source.next_chunk(file))
   file
 }
 
@@ -171,23 +172,13 @@ fn Source.next_chunk(edit self, file: io.File) -> List<u8>? {
   chunk
 }
 
-fn new_mbox_reader() -> mbox.Reader {
-  var messages = mbox.Reader.new()
-  messages.max_message_bytes = system.no_limit
-
-  // With Content-Length, mail that's appended could move the end of a message far before it, and a
-  // sender could make the next message part of theirs.
-  messages.trusts_content_length = false
-  messages
-}
-
 // Reads the messages in a range of a file. Each byte is read once, for both the messages and the
 // fingerprint, so the two agree even if the file changes meanwhile.
 pub type Reader {
   pub readonly source: Source,
   start: Size,
   pub readonly offset: Size,  // where the latest message ended, or `start` until there is one
-  messages: mbox.Reader,
+  messages: Splitter,
 }
 
 pub fn Reader.new(end: Size) -> Reader {
@@ -200,12 +191,7 @@ pub fn Reader.resume(take prefix: Prefix, known: Fingerprint, end: Size) -> Read
   proved require prefix.size < known.size or known.begins(prefix.bytes)
 
   start = prefix.size
-  Reader {
-    source: Source { prefix, known, end },
-    start,
-    offset: start,
-    messages: new_mbox_reader(),
-  }
+  Reader { source: Source { prefix, known, end }, start, offset: start, messages: Splitter.new() }
 }
 
 pub fn Reader.next(edit self, file: io.File) -> Message? {
@@ -241,7 +227,7 @@ pub fn Reader.next(edit self, file: io.File) -> Message? {
 
   first_separator = @source.first_separator else panic("a message has a separator line")
   offset = if @offset == 0 { first_separator } else { @offset }
-  end = @start + @messages.offset()
+  end = @start + @messages.offset
   if end <= offset { panic("a message ends after it begins") }
   @offset = end
   Message { offset, end, bytes: take message.bytes, received_at: message.received_at }
@@ -265,8 +251,8 @@ pub fn read_stored(file: io.File, offset: Size, end: Size) -> List<u8> {
 // Returns the header and body of what `read_stored` returned.
 pub fn unpack(take stored: List<u8>) -> List<u8> {
   size = stored.size
-  var messages = new_mbox_reader(), unread: List<u8>? = stored
+  var messages = Splitter.new(), unread: List<u8>? = stored
   message = messages.next(() => unread.take()) else fail Rewritten {}
-  if messages.offset() != size { fail Rewritten {} }
+  if messages.offset != size { fail Rewritten {} }
   message.bytes
 }

@@ -50,7 +50,7 @@ for command in 'index original' 'search dog original' 'show original 1' 'show --
 done
 
 # A reader that has seen enough, as head has, ends a command quietly.
-(cat original && yes 'red dog' | head -n 200000 && yes 'From dog@b' | head -n 20000) > long
+(cat original && yes 'red dog' | head -n 200000 && yes 'From - 9:00:00' | head -n 20000) > long
 "$PROGRAM" index long
 for command in 'search not(cat) long long' 'show long 1' 'show --raw long 1'; do
   (code=0; "$PROGRAM" $command 2> err || code=$?; echo "$code" > code) | head -n 1
