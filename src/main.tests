@@ -304,6 +304,14 @@ test "a separator is the first, or has a time with seconds, or has a header afte
   })
 }
 
+test "a sentence that begins with From is kept as the first line of a message" with scenarios {
+  with_tool(() => {
+    write_file("box", "From a@b\nFrom 9:00 to 17:00 in 2024\nthe fox is in\n")
+    expect run_command("search '\"2024 the fox\"' box").stdout == "box\t1\t-\t\t\n"
+    expect run_command("show box 1") == printed("\nFrom 9:00 to 17:00 in 2024\nthe fox is in\n")
+  })
+}
+
 test "a number from before the mailbox changed isn't trusted" with scenarios {
   with_tool(() => {
     _ = run_command("index inbox")
