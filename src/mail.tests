@@ -189,6 +189,23 @@ test "old separator lines before a header change nothing, even in an attached me
   }
 }
 
+test "a sentence is searched and shown the same, wherever it stands, if it begins with From" {
+  before = each(
+    "",
+    "\n",
+    "Subject: s\n",
+    "Subject: s\n\n",
+    "Content-Type: message/rfc822\n\n",
+    "Content-Type: multipart/mixed; boundary=x\n\n--x\n",
+  )
+
+  rest = each(" - the team", " 9:00 to 17:00 in 2024", " bob@b.org", " now on")
+    + each("", "\n", "\nfox\n", "\r\n\r\nfox\r\n", "\n fox\n", "\nFrom - fox\n", "\n>From fox\n")
+  (sentence, other) = ("{before}From{rest}", "{before}Till{rest}")
+  expect passages_of(sentence) == passages_of(other).map(text => text.replace("till", "from"))
+  expect readable(sentence).texts == readable(other).texts.map(text => text.replace("Till", "From"))
+}
+
 test "a From header with a space before its colon isn't taken for a separator" {
   expect passages_of(each("", ">From a@b\n") + "From : ann\n\nhi") == ["from: ann", "body: hi"]
 }
