@@ -34,6 +34,8 @@
 - The index's last offset is the mailbox's size when it was indexed, so an edit to the last message
   is a change too. Extending reads the last two messages again, in case one was half delivered.
 - A separator's time with seconds counts wherever it stands in the line, even among more digits.
+- Lines that begin with "From " before a message's header are skipped, as its old separators. If it
+  has no header, such a first line is text, unless it has a time with seconds.
 - Messages are numbered from 1 in each mailbox, and results come in that order.
 - If `show` finds that the mailbox has changed, it rebuilds the index and prints no message, since
   the number may now stand for another one.

@@ -3,6 +3,7 @@ import system
 import zone
 import extra/mime
 import ./html_text
+import ./splitter
 
 // The places that a query can name.
 pub table Field | header: Str? {
@@ -46,7 +47,14 @@ pub fn decode(bytes: [u8], received_at: Moment?) -> Decoded {
 // A malformed message is still worth finding, so this takes whatever could be read.
 fn parse(bytes: [u8]) -> mime.Part {
   (message, _) = mime.parse(without_separators(bytes), limits)
-  message
+  if lacks_first_sentence(message, bytes) { mime.Part { ..message, body: bytes } } else { message }
+}
+
+// The parser drops a first line that begins with "From ", even if it's the start of the text.
+fn lacks_first_sentence(parsed: mime.Part, bytes: [u8]) -> Bool {
+  bytes.starts_with("From ")
+    and not splitter.has_time_with_seconds(bytes.cut('\n').0)
+    and parsed.headers.fields().is_empty()
 }
 
 // Mail that has been in another mailbox may still begin with the separator lines that it had there.
@@ -89,13 +97,14 @@ fn add_text_parts(edit passages: List<Passage>, part: mime.Part, depth: Int) {
   is_message = kind is "message/rfc822" | "message/global"
   if is_message
       and part.parts is [attached]
-      and without_separators(part.body).size == part.body.size {
+      and without_separators(part.body).size == part.body.size
+      and not lacks_first_sentence(attached, part.body) {
     add_attached_message(edit passages, attached, depth + 1)
   } else if not is_message and not part.parts.is_empty() {
     for inner in part.parts { add_text_parts(edit passages, inner, depth + 1) }
   } else if is_message and depth < limits.max_depth {
     // The parser doesn't look inside a message that has a transfer encoding, and misreads one
-    // that begins with a quoted separator.
+    // that begins with a quoted separator, or with a sentence like a plain one.
     bytes = part.decoded_body_lossy()
     add_attached_message(edit passages, parse(bytes), depth + 1)
   } else if ["text/", "message/", "multipart/"].any(prefix => kind.starts_with(prefix)) {

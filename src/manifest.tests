@@ -56,5 +56,5 @@ test "the same mail is saved as the same bytes, for as long as the format keeps 
   encoded = built.encode()
   expect encoded.layout.entries.size > 1 and encoded.layout.terms.size > 1
   expect (format_line.cut(',').0, xxh.xxh64(encoded.contents).hex(16))
-    == ("mailindex 7", "4b05a4d57a3d454c")
+    == ("mailindex 8", "4b05a4d57a3d454c")
 }

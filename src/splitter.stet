@@ -10,7 +10,7 @@ fn is_separator(line: [u8], after: [u8]) -> Bool {
   has_time_with_seconds(line) or begins_like_header(after)
 }
 
-fn has_time_with_seconds(line: [u8]) -> Bool {
+pub fn has_time_with_seconds(line: [u8]) -> Bool {
   for at in 0..line.size {
     // An hour of two digits ends with one.
     if line[at..] is ['0'..='9', ':', '0'..='9', '0'..='9', ':', '0'..='9', '0'..='9', ..] {
