@@ -166,6 +166,34 @@ test "a bad query or mailbox isn't mistaken for no match" with scenarios {
   })
 }
 
+// Returns four messages from Ann, an hour apart, and the line that a search prints for each.
+fn notes_from_ann() -> (Text, List<Text>) {
+  var contents = "", lines = List<Text>()
+  for i, (subject, body) in [
+    ("Red alert", "The fox is red, and the tea is green."),
+    ("Red fox", "Two invoices."),
+    ("Lunch", "She said green tea twice."),
+    ("Supper", "She said twice that green tea is off."),
+  ] {
+    contents.add("From ann@a.org Tue Mar  5 {10 + i}:00:00 2024\n")
+    contents.add("From: Ann <ann@a.org>\nSubject: {subject}\n\n{body}\n\n")
+    lines.push("box\t{i + 1}\t2024-03-05 {10 + i}:00\tAnn <ann@a.org>\t{subject}\n")
+  }
+
+  (contents, lines)
+}
+
+test "curly quotes make a phrase, except inside straight ones" with scenarios {
+  (contents, lines) = notes_from_ann()
+  with_tool(() => {
+    write_file("box", contents)
+    _ = run_command("index box")
+    expect run_command("search 'subject:“red fox” or „green tea“' box")
+      == printed(lines[1..].join(""))
+    expect run_command(`search 'from:*@a.org "said “green tea” twice*"' box`) == printed(lines[2])
+  })
+}
+
 test "appended mail is added to the index" with scenarios {
   with_tool(() => {
     _ = run_command("index inbox")
