@@ -67,6 +67,66 @@ test "a mistake is refused with its reason" {
 
 test "any text is parsed or refused" (text: Text) { _ = reason_for(text) }
 
+// Returns the query, or the reason that it's refused.
+fn reading_of(text: Str) -> (Query?, Text) {
+  (parse(text) catch _ { none }, reason_for(text))
+}
+
+table Quote | text: Str {
+  straight  | "\""
+  left      | "“"
+  right     | "”"
+  low       | "„"
+}
+
+table Scrap | text: Str {
+  word      | "a"
+  two_words | "b c"
+  space     | " "
+  field     | "subject:"
+  either    | "or"
+  negation  | "not"
+  open      | "("
+  close     | ")"
+  marks     | "!-a*"
+}
+
+type Piece = unquoted(Scrap) | quoted(Quote, List<Scrap>, Quote)
+
+test "a query means the same in curly quotes as in straight ones" (
+  pieces: List<Piece>,
+  unclosed: Quote?,
+) {
+  var curly = "", straight = ""
+  for piece in pieces {
+    match piece {
+      :unquoted(scrap) => {
+        curly.add(scrap.text)
+        straight.add(scrap.text)
+      }
+      :quoted(opening, scraps, closing) => {
+        inside = scraps.map(scrap => scrap.text).join("")
+        curly.add("{opening.text}{inside}{if opening is :straight { `"` } else { closing.text }}")
+        straight.add("\"{inside}\"")
+      }
+    }
+  }
+
+  expect reading_of(curly) == reading_of(straight)
+  if unclosed is some(quote) {
+    expect reading_of("{curly}{quote.text}a") == reading_of("{straight}\"a")
+  }
+}
+
+test "any quote ends a curly phrase, wherever it begins, and only a straight one ends the others" {
+  (opening, other) = (each("“", "”", "„"), each(Quote.all).text)
+  before = each("", "c ", "c", "not", "body:", "(c)")
+  expect parse("{before}{opening}a b{other}c a") == parse("{before}\"a b\"c a")
+  expect parse("{before}\"a{opening}b\"") == parse("{before}\"a b\"")
+  expect reason_for(each("{before}{opening}a b", "{before}\"a b{opening}"))
+    == "a quote isn't closed"
+}
+
 type Letter = a | b | c
 type Formula = word(Letter) | all(Formula, Formula) | some_of(Formula, Formula) | negated(Formula)
 
