@@ -10,7 +10,7 @@
   size or times suggest a write, since that doubles a search's time. So a program that rewrites the
   mailbox through a memory map, during a command, can get it one answer that mixes old mail and new.
 - **Should a query with other programs' syntax be refused?** Only a leading dash is. The rest is
-  punctuation, so `“red fox”` in curly quotes is `red and fox`, `fox*` is `fox`, and `!fox` is `fox`.
+  punctuation, so `fox*` is `fox`, and `!fox` is `fox`.
 - **Should mail that's marked as deleted be found?** It is, until the mail program compacts the file.
 - **Should more kinds of text be decoded?** Calendars, contact cards and rich text are indexed as
   they're written, so a word that a calendar folds across two lines is missed. So are words that
@@ -29,6 +29,7 @@
    cut off, even just after a line that only the next one settles.
 6. A crash, a second run or a damaged index never gives a wrong answer.
 7. My mailbox is never written to.
+8. A phrase finds the same mail in curly quotes as in straight ones.
 
 ## Other rules
 - The index's last offset is the mailbox's size when it was indexed, so an edit to the last message

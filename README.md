@@ -51,6 +51,9 @@ no warning. And `From root` is always text, so mail after it is part of the mess
 `not` binds tightest, then `and`, then `or`, and parentheses group. Case and punctuation are ignored.
 To search for the word and, or or not, put it in quotes.
 
+Curly quotes work too: each of `“`, `”` and `„` opens a phrase, which ends at the next of those or
+`"`. Inside straight quotes they're punctuation. A phrase that isn't closed is refused.
+
 ## Speed
 On four cores, a generated mailbox of 4.5 GB and 525,000 messages, mostly text, took 33 s and 420 MB
 of memory to index, and its index took 1 GB. A search took about 2 s with the file in the disk

@@ -2,7 +2,7 @@
 //
 //     query = group { "or" group }
 //     group = item { ["and"] item }
-//     item  = { "not" } [field ":"] ( word | '"' words '"' | "(" query ")" )
+//     item  = { "not" } [field ":"] ( word | quote words quote | "(" query ")" )
 import scan
 import ./mail { Field }
 import ./postings { Phrase }
@@ -89,9 +89,12 @@ fn eat_field(edit input: scan.Scanner) -> Field? {
 
 // Reads a quoted phrase, or an unquoted run of text such as ann@example.com.
 fn eat_text(edit input: scan.Scanner) -> Text {
-  if input.eat("\"") {
-    quoted = input.eat_until('"')
-    if not input.eat("\"") { fail BadQuery { reason: "a quote isn't closed" } }
+  if input.peek() is some(opening) and is_quote(opening) {
+    _ = input.next()
+
+    // Curly quotes are punctuation inside straight ones.
+    quoted = input.eat_chars_while(c => if opening == '"' { c != '"' } else { not is_quote(c) })
+    if input.next() is none { fail BadQuery { reason: "a quote isn't closed" } }
     return quoted
   }
 
@@ -112,8 +115,10 @@ fn eat_text(edit input: scan.Scanner) -> Text {
 }
 
 fn eat_unquoted(edit input: scan.Scanner) -> Text {
-  input.eat_chars_while(c => not c.is_space() and c is not '(' | ')' | '"')
+  input.eat_chars_while(c => not c.is_space() and c is not '(' | ')' and not is_quote(c))
 }
+
+fn is_quote(c: Char) -> Bool { c is '"' | '“' | '”' | '„' }
 
 fn skip_spaces(edit input: scan.Scanner) { _ = input.eat_chars_while(c => c.is_space()) }
 
