@@ -194,6 +194,17 @@ test "curly quotes make a phrase, except inside straight ones" with scenarios {
   })
 }
 
+test "another program's not or wildcard is refused, and nothing is listed" with scenarios {
+  with_tool(() => {
+    write_file("box", notes_from_ann().0)
+    expect run_command("search '!fox' box")
+      == refused(`can't read the query: write "not" in place of the ! in !fox`)
+    expect run_command("search 'invoi*' box") == refused(
+      "can't read the query: there are no wildcards, so write whole words in place of invoi*"
+    )
+  })
+}
+
 test "appended mail is added to the index" with scenarios {
   with_tool(() => {
     _ = run_command("index inbox")
