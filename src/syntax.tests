@@ -127,6 +127,54 @@ test "any quote ends a curly phrase, wherever it begins, and only a straight one
     == "a quote isn't closed"
 }
 
+// `is_in_word` is whether a * after it would follow a letter or digit. It's none for what belongs
+// to the character before it.
+table Glyph   | text: Str | is_in_word: Bool? {
+  letter      | "x"       | true
+  digit       | "7"       | true
+  accented    | "É"       | true
+  han         | "東"      | true
+  accent      | "\u{301}" | none
+  vowel_sign  | "\u{940}" | none
+  soft_hyphen | "\u{ad}"  | none
+  at          | "@"       | false
+  symbol      | "™"       | false
+  exclamation | "!"       | false
+  star        | "*"       | false
+}
+
+type Glyphs = List<Glyph> where it.size <= 6
+
+test "a word is refused just if its ! or * could mean something, and a phrase never is" (
+  start: Glyphs,
+) {
+  (before, after) = each(("", ""), ("a not ", " b"), ("from:", ""), ("(", ")"), (`"a"`, "“b”"))
+  var word = "", is_in_word = false, has_wildcard = false
+  for glyph in start {
+    word.add(glyph.text)
+    if glyph is :star and is_in_word { has_wildcard = true }
+    is_in_word = glyph.is_in_word else is_in_word
+  }
+
+  if not start.any(glyph => glyph.is_in_word == true) { word.add("x") }
+  (opening, closing) = each((`"`, `"`), ("“", "”"))
+  quoted = parse("{before}{opening}{word}{closing}{after}")
+  expect quoted == parse("{before}\"{word.replace("!", " ").replace("*", " ")}\"{after}")
+
+  unquoted = before + word + after
+  if word.starts_with("!") {
+    expect reason_for(unquoted).starts_with(`write "not"`)
+  } else if has_wildcard {
+    expect reason_for(unquoted).starts_with("there are no wildcards")
+  } else {
+    expect parse(unquoted) == quoted
+  }
+}
+
+test "a ! before a phrase, a field or a parenthesis is refused too" {
+  expect reason_for(each(`!"a b"`, "!from:a", "!(a or b)", "a ! b")).starts_with(`write "not"`)
+}
+
 type Letter = a | b | c
 type Formula = word(Letter) | all(Formula, Formula) | some_of(Formula, Formula) | negated(Formula)
 
