@@ -9,8 +9,6 @@
 - **Should every command read the mailbox a second time, before it answers?** It only does if the
   size or times suggest a write, since that doubles a search's time. So a program that rewrites the
   mailbox through a memory map, during a command, can get it one answer that mixes old mail and new.
-- **Should a query with other programs' syntax be refused?** Only a leading dash is. The rest is
-  punctuation, so `fox*` is `fox`, and `!fox` is `fox`.
 - **Should mail that's marked as deleted be found?** It is, until the mail program compacts the file.
 - **Should more kinds of text be decoded?** Calendars, contact cards and rich text are indexed as
   they're written, so a word that a calendar folds across two lines is missed. So are words that
@@ -49,8 +47,9 @@
   addresses and text of attached messages. HTML is searched without its tags, scripts and styles.
   Its words are parted by blocks, pictures and buttons, as its tags and `style` attributes make them.
 - A phrase doesn't run from one text part into the next, or between two headers of the same name.
-- A query is refused if it has an unknown field, a word that begins with a dash, a word or phrase
-  with no letters or digits, or parentheses nested about 500 deep.
+- A query is refused if it has an unknown field, a word or phrase with no letters or digits, or
+  parentheses nested about 500 deep.
+- A `*` is straight after a letter even if that letter's accents or invisible characters are between.
 - A message with no readable Date shows its separator line's date, or else `-`. A date with no known
   zone is taken as UTC.
 - `show` prints one version of a message's own text, plain if there is one. Attached files and

@@ -54,6 +54,9 @@ To search for the word and, or or not, put it in quotes.
 Curly quotes work too: each of `“`, `”` and `„` opens a phrase, which ends at the next of those or
 `"`. Inside straight quotes they're punctuation. A phrase that isn't closed is refused.
 
+There are no wildcards, so an unquoted word with `*` straight after a letter or digit is refused. So
+is one that begins with `!` or `-`: write `not`. In quotes, these marks are punctuation.
+
 ## Speed
 On four cores, a generated mailbox of 4.5 GB and 525,000 messages, mostly text, took 33 s and 420 MB
 of memory to index, and its index took 1 GB. A search took about 2 s with the file in the disk

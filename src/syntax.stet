@@ -106,9 +106,18 @@ fn eat_text(edit input: scan.Scanner) -> Text {
     }
   }
 
-  // Other programs take a dash to mean "not", and dropping it would find the opposite.
+  // Other programs take a dash or a ! to mean "not", and dropping it would find the opposite.
   if text.starts_with("-") {
     fail BadQuery { reason: "write \"not\" in place of the dash in {text}" }
+  }
+
+  if text.starts_with("!") {
+    fail BadQuery { reason: "write \"not\" in place of the ! in {text}" }
+  }
+
+  // Dropping a wildcard would look for part of a word, and find nothing.
+  if words.has_word_followed_by(text, '*') {
+    fail BadQuery { reason: "there are no wildcards, so write whole words in place of {text}" }
   }
 
   text

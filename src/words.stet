@@ -99,6 +99,21 @@ fn folded(text: Str) -> Text {
   unicode.nfkc(caseless)
 }
 
+// Whether `sign` comes straight after a letter or digit, or after the accents on one.
+pub fn has_word_followed_by(text: Str, sign: Char) -> Bool {
+  var is_in_word = false
+  for c in text.chars {
+    if c == sign and is_in_word { return true }
+    match role_of(c) {
+      :letter | :whole_word => is_in_word = true
+      :separator => is_in_word = false
+      :mark | :invisible => {}
+    }
+  }
+
+  false
+}
+
 pub fn split(text: Str) -> List<Text> {
   var words = List<Text>()
   each_word(text, word => words.push(word))
