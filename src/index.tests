@@ -136,6 +136,12 @@ test "at any point in a tick, a command fails exactly if the mail that it read h
   expect is_refused == is_changed
 }
 
+// Mail programs often compact a mailbox into a new file, and rename that over it.
+test "a command fails if another file takes the mailbox's place" {
+  io.save("box", message.repeat(2))
+  expect with_index("box", small_segment, (_, _, _) => io.save("box", message)) fails Rewritten {}
+}
+
 test "a mailbox that's empty for a moment, as it's copied over, isn't indexed twice" {
   _ = search_all("box", message.repeat(5))
   Fs.files["box"] = copy message.repeat(6).bytes
