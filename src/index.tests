@@ -142,6 +142,34 @@ test "a command fails if another file takes the mailbox's place" {
   expect with_index("box", small_segment, (_, _, _) => io.save("box", message)) fails Rewritten {}
 }
 
+type Rewrite = in_place | renamed_over | moved_away | removed
+
+fn rewrite(how: Rewrite, contents: Str) {
+  match how {
+    :in_place => io.open_to_write("box").resize(0)
+    :renamed_over => io.save("box", "")
+    :moved_away => io.rename("box", "box.old")
+    :removed => io.remove("box")
+  }
+
+  if not contents.is_empty() { io.open_to_write("box").add(contents) }
+}
+
+test "however it's rewritten, a command fails exactly if the mailbox lacks the indexed bytes" {
+  (how, age) = (each(Rewrite.all), each(0s, 1m))
+  indexed = message.repeat(2)
+  contents = each("", message, indexed, indexed + message, indexed.replace("red", "now"))
+  io.save("box", indexed)
+  _ = tasks.sleep(age)
+
+  var is_refused = false
+  with_index("box", small_segment, (_, _, _) => rewrite(how, contents)) catch Rewritten {} {
+    is_refused = true
+  }
+
+  expect is_refused == not contents.starts_with(indexed)
+}
+
 test "a mailbox that's empty for a moment, as it's copied over, isn't indexed twice" {
   _ = search_all("box", message.repeat(5))
   Fs.files["box"] = copy message.repeat(6).bytes
