@@ -6,9 +6,6 @@
   index is missing or unreadable, it prints whichever message has that number now.
 - **May a command skip the fingerprint if the mailbox's size and time are unchanged?** It doesn't,
   since an edit can keep both. So every command reads the whole mailbox once.
-- **Should every command read the mailbox a second time, before it answers?** It only does if the
-  size or times suggest a write, since that doubles a search's time. So a program that rewrites the
-  mailbox through a memory map, during a command, can get it one answer that mixes old mail and new.
 - **Should mail that's marked as deleted be found?** It is, until the mail program compacts the file.
 - **Should more kinds of text be decoded?** Calendars, contact cards and rich text are indexed as
   they're written, so a word that a calendar folds across two lines is missed. So are words that
@@ -38,8 +35,9 @@
 - Messages are numbered from 1 in each mailbox, and results come in that order.
 - If `show` finds that the mailbox has changed, it rebuilds the index and prints no message, since
   the number may now stand for another one.
-- If the mailbox is rewritten while a command reads it, the command either answers for one version
-  of it, or fails and says to try again.
+- A command fails, and says to try again, if the indexed bytes have changed by the time that it
+  answers, even by the mailbox's being replaced or removed. The exception is a rewrite that moves
+  neither its size nor its times.
 - A word is a run of letters and digits, and is matched whole. Accents count, so `cafe` doesn't find
   `café`. Each character of Chinese, Japanese, Thai, Lao, Khmer and Burmese is a word, so a run of
   them in a query is a phrase. The Turkish İ and ı count as i.

@@ -26,6 +26,9 @@ search finds nothing, and 2 for any trouble. A closed pipe, as with `| head`, en
 
 Every command first checks the mailbox against the index's fingerprint. If mail was appended, the
 index is extended. If anything else changed, or the index is missing or damaged, it's built anew.
+A command fails, and says to try again, if the indexed mail has changed when it makes its last check,
+just before it answers. But a rewrite that moves neither the mailbox's size nor its times, as one
+through a memory map may, is only noticed by the next command, so one answer may mix old mail and new.
 
 ## Where a message starts
 A separator is a line that begins with `From `, and whose rest has a time and a year, is just an
@@ -96,8 +99,7 @@ Checked as the program runs:
   order, and its segments add up. Otherwise the index is rebuilt.
 - A message that's shown begins with `From `.
 - If the mailbox's size or either of its times changed during a command, or it was written to in the
-  3 s before, its fingerprint is taken again before anything is printed. A rewrite that moves none of
-  those, as one through a memory map may, is only noticed by the next command.
+  3 s before, the file that has its name by then is fingerprinted again before anything is printed.
 
 Only tested:
 - Which lines are separators, and that every other line stays in its message.

@@ -39,9 +39,11 @@ pub fn with_index<T: Owned>(
 
   // Mail programs don't wait for this one. Appending does no harm, but after a rewrite the answer
   // could be a mix of old mail and new. The next run will refuse the index, for the same reason.
-  if mailbox.stamp_of(file) != at_start or at_start is none {
+  // The mailbox is opened again since a rewrite may put a new file in its place.
+  current = io.open(path) catch io.Error { reason: :missing, .. } { fail Rewritten {} }
+  if mailbox.stamp_of(current) != at_start or at_start is none {
     var prefix = Prefix.new()
-    prefix.read_to(file, index.manifest.fingerprint.size)
+    prefix.read_to(current, index.manifest.fingerprint.size)
     if prefix.fingerprint() != index.manifest.fingerprint { fail Rewritten {} }
   }
 
