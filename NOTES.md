@@ -1,17 +1,7 @@
 # Notes
 
 ## Open questions
-- **Should `show` take something more lasting than a number?** It refuses a number if it finds that
-  the mailbox has changed. But if another command has rebuilt the index since your search, or the
-  index is missing or unreadable, it prints whichever message has that number now.
-- **May a command skip the fingerprint if the mailbox's size and time are unchanged?** It doesn't,
-  since an edit can keep both. So every command reads the whole mailbox once.
-- **Should mail that's marked as deleted be found?** It is, until the mail program compacts the file.
-- **Should more kinds of text be decoded?** Calendars, contact cards and rich text are indexed as
-  they're written, so a word that a calendar folds across two lines is missed. So are words that
-  only a style sheet or `<sup>` sets apart, and the charsets UTF-32 and HZ. ² and ₂ aren't digits.
-- **Should a message's parts be limited?** Only their depth is, so that no words are left out. A
-  hostile message of 10 MB, with millions of parts or 100 encoded layers, takes 1 GB to index.
+None.
 
 ## Rules that must always hold
 1. A phrase finds a message only if its words stand one after another, in one field of that message.

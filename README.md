@@ -26,9 +26,6 @@ search finds nothing, and 2 for any trouble. A closed pipe, as with `| head`, en
 
 Every command first checks the mailbox against the index's fingerprint. If mail was appended, the
 index is extended. If anything else changed, or the index is missing or damaged, it's built anew.
-A command fails, and says to try again, if the indexed mail has changed when it makes its last check,
-just before it answers. But a rewrite that moves neither the mailbox's size nor its times, as one
-through a memory map may, is only noticed by the next command, so one answer may mix old mail and new.
 
 ## Where a message starts
 A separator is a line that begins with `From `, and whose rest has a time and a year, is just an
@@ -60,10 +57,26 @@ Curly quotes work too: each of `“`, `”` and `„` opens a phrase, which ends
 There are no wildcards, so an unquoted word with `*` straight after a letter or digit is refused. So
 is one that begins with `!` or `-`: write `not`. In quotes, these marks are punctuation.
 
+## Limits
+- A message's number is only good until the mailbox is rewritten. `show` refuses it if `show` itself
+  finds the change. But if another command has rebuilt the index since your search, or the index is
+  missing, unreadable or from another version, it prints whichever message has that number now.
+- A command fails, and says to try again, if the indexed mail has changed when it makes its last
+  check, just before it answers. But a rewrite that moves neither the mailbox's size nor its times,
+  as one through a memory map may, is only noticed by the next command, so one answer may mix old
+  mail and new.
+- Mail that's marked as deleted is found until the mail program compacts it away.
+- Calendars, contact cards and rich text are indexed as they're written, so a word that a calendar
+  folds across two lines is missed. So are words that only a style sheet or `<sup>` sets apart, and
+  text in the charsets UTF-32 and HZ. ² and ₂ aren't digits.
+- A message may have any number of parts. A hostile one of 10 MB, with millions of parts or 100
+  encoded layers, takes 1 GB of memory to index.
+
 ## Speed
 On four cores, a generated mailbox of 4.5 GB and 525,000 messages, mostly text, took 33 s and 420 MB
 of memory to index, and its index took 1 GB. A search took about 2 s with the file in the disk
-cache. Most of that is the fingerprint, which reads the whole mailbox each time.
+cache. Most of that is the fingerprint, which reads the whole mailbox each time, since an edit can
+keep its size and time. It's read twice if it's written to during the command or in the 3 s before.
 
 ## What's proved, and what's tested
 The proofs say that an answer is right if there is one. That a command succeeds when it should is
@@ -93,7 +106,7 @@ only tested. Proved, with where each proof stops:
   that it's told to keep. That the mailbox is left as it was is only tested.
 
 Checked as the program runs:
-- The mbox library reads all of its input, each message ends after it begins, and the last one ends
+- Splitting a mailbox reads all of its input, each message ends after it begins, and the last one ends
   where the input does. Otherwise the program panics, before it saves the index.
 - Each page that's read from an index has the right checksum, its positions and messages are in
   order, and its segments add up. Otherwise the index is rebuilt.
@@ -105,6 +118,7 @@ Only tested:
 - Which lines are separators, and that every other line stays in its message.
 - Each offset is where its separator line begins, including past 4 GiB (`slow/large.py`).
 - An extended index finds what a new one does, even if the mailbox was cut off at any byte.
+- A phrase means the same in curly quotes as in straight ones, and which queries are refused.
 - Decoding, splitting into words, and saving and reading the index. `src/search.tests` compares whole
   searches with reading each message, and `test/reference.py` does so on mail that Python's libraries
   wrote. One test fails if a sample's saved bytes change without a new format number.

@@ -216,7 +216,7 @@ pub fn Reader.next(edit self, file: io.File) -> Message? {
     fail e
   }
 
-  // extra/mbox claims nothing about its offsets, so these panics check what the claims rely on.
+  // The splitter claims nothing about its offsets, so these panics check what the claims rely on.
   var message = found else {
     if not @source.is_used_up() or (@offset > 0 and @offset != @source.prefix.size) {
       panic("the last message ends where the input does")
