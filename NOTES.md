@@ -15,6 +15,11 @@ None.
 6. A crash, a second run or a damaged index never gives a wrong answer.
 7. My mailbox is never written to.
 8. A phrase finds the same mail in curly quotes as in straight ones.
+9. A date or range finds exactly the messages whose result lines show a day within it, in any time
+   zone, even where the clocks change at midnight.
+10. Sorting never loses or repeats a line, and a limit gives exactly the first lines of the unlimited
+    answer.
+11. Each count is the number of lines that the same search lists when it's narrowed to that period.
 
 ## Other rules
 - The index's last offset is the mailbox's size when it was indexed, so an edit to the last message
@@ -22,12 +27,13 @@ None.
 - A separator's time with seconds counts wherever it stands in the line, even among more digits.
 - Lines that begin with "From " before a message's header are skipped, as its old separators. If it
   has no header, such a first line is text, unless it has a time with seconds.
-- Messages are numbered from 1 in each mailbox, and results come in that order.
+- Messages are numbered from 1 in each mailbox, and come in that order unless they're sorted.
 - If `show` finds that the mailbox has changed, it rebuilds the index and prints no message, since
   the number may now stand for another one.
 - A command fails, and says to try again, if the indexed bytes have changed by the time that it
   answers, even by the mailbox's being replaced or removed. The exception is a rewrite that moves
-  neither its size nor its times.
+  neither its size nor its times. With `--sort` or `--count`, that goes for each mailbox once the
+  last has been searched, even one that had no match.
 - A word is a run of letters and digits, and is matched whole. Accents count, so `cafe` doesn't find
   `café`. Each character of Chinese, Japanese, Thai, Lao, Khmer and Burmese is a word, so a run of
   them in a query is a phrase. The Turkish İ and ı count as i.
@@ -37,6 +43,9 @@ None.
 - A phrase doesn't run from one text part into the next, or between two headers of the same name.
 - A query is refused if it has an unknown field, a word or phrase with no letters or digits, or
   parentheses nested about 500 deep.
+- `date:none` may be written in any case. Years run from 0000 to 9999. Quotes around a date change
+  nothing, so a space inside them is refused.
+- `--limit` takes plain digits, however many.
 - A `*` is straight after a letter even if that letter's accents or invisible characters are between.
 - A message with no readable Date shows its separator line's date, or else `-`. A date with no known
   zone is taken as UTC.
@@ -44,7 +53,8 @@ None.
   messages are only named, even if a search found words in them.
 - Control characters in mail are printed as U+FFFD, except by `show --raw`.
 - A mailbox has to be a regular file whose first line that isn't blank is a separator, with nothing
-  before "From ". An empty one has no messages. If one mailbox fails, the others are still handled.
+  before "From ". An empty one has no messages. If one mailbox fails, the others are still handled,
+  and it takes up none of a limit and adds to no count.
 - `MAILBOX.index` is skipped on a command line that also names `MAILBOX`, so `mail/*` works.
 - The index's folder is made for its owner alone, and runs on one mailbox take turns. If it's there
   already, its `manifest` and `*.segment` files are taken to be the index's, and may be replaced.
