@@ -1,0 +1,74 @@
+// A message's day, and the days that a query can ask for.
+import time { Date }
+import zone
+
+// Returns the day that a result line shows. It's read back from that text, since the zone's other
+// conversions disagree with it at the ends of the calendar.
+pub fn day_of(date: Moment?, local: zone.Zone) -> Date? {
+  shown = local.format("%Y-%m-%d", try date)
+  Date.parse(shown) else panic("a time is shown within the years 0 to 9999")
+}
+
+// A value of `date:`. A span includes both of its ends.
+pub type Days = span(first: Date, last: Date) | undated
+
+pub fn Days.has(self, day: Date?) -> Bool {
+  match self {
+    :span(first, last) => day is some(known) and first <= known <= last
+    :undated => day is none
+  }
+}
+
+pub type Unit = year | month | day
+
+// Returns the first and last days of the year, month or day that `day` is in.
+fn Unit.around(self, day: Date) -> (Date, Date) {
+  match self {
+    :year =>
+      (Date { year: day.year, month: 1, day: 1 }, Date { year: day.year, month: 12, day: 31 })
+    :month => (day.year_month().first_day(), day.year_month().last_day())
+    :day => (day, day)
+  }
+}
+
+pub table BadDays | reason: Str {
+  bad_form        | "isn't a date. Write 2024, 2024-03, 2024-03-05, a range such as 2019..2021, or none"
+  not_in_calendar | "isn't in the calendar"
+  backward        | "ends before it begins"
+}
+
+const earliest = Date { year: 0, month: 1, day: 1 }
+const latest = Date { year: 9999, month: 12, day: 31 }
+
+pub fn parse(text: Str) -> Days {
+  if text.equals_no_case_ascii("none") { return :undated }
+  if text == ".." { fail BadDays.bad_form }
+
+  (start, some(end)) = text.cut_text("..") else {
+    (first, last) = parse_period(text)
+    return :span(first, last)
+  }
+
+  first = if start.is_empty() { earliest } else { parse_period(start).0 }
+  last = if end.is_empty() { latest } else { parse_period(end).1 }
+  if first > last { fail BadDays.backward }
+  :span(first, last)
+}
+
+// Returns the first and last days of a year, a month or a day.
+fn parse_period(text: Str) -> (Date, Date) {
+  (unit, first) = match text.split('-').list() {
+    [year] => (Unit.year, Date.of(parse_number(year, 4), 1, 1))
+    [year, month] => (Unit.month, Date.of(parse_number(year, 4), parse_number(month, 2), 1))
+    [year, month, day] =>
+      (Unit.day, Date.of(parse_number(year, 4), parse_number(month, 2), parse_number(day, 2)))
+    else => fail BadDays.bad_form
+  }
+
+  unit.around(first else fail BadDays.not_in_calendar)
+}
+
+fn parse_number(digits: Str, width: Size) -> Int {
+  if digits.size != width { fail BadDays.bad_form }
+  digits.parse_digits(10) else fail BadDays.bad_form
+}
