@@ -1,6 +1,7 @@
 import file_details
 import system { FakeDisk }
 import tasks
+import zone { Zone }
 import ./search { Hit }
 import ./syntax
 
@@ -9,7 +10,14 @@ with Fs, Disk, FileInfo, FileControl = FakeDisk.new()
 // Two or three messages fill a segment, so that small mailboxes have several.
 const small_segment = 100
 
-const queries: List<Text> = ["not nothing", "red", `"red fox"`, "subject:fox", "now not red"]
+const queries: List<Text> = [
+  "not nothing",
+  "red",
+  `"red fox"`,
+  "subject:fox",
+  "now not red",
+  "date:2024",
+]
 
 data Answers { update: Update, hits: List<List<Hit>> }
 
@@ -18,7 +26,7 @@ fn search_all(path: Path, contents: Str, segment_bytes: Size = small_segment) ->
   parsed = queries.map(text => syntax.parse(text))
   with_index(path, segment_bytes, (fresh, folder, _) => Answers {
     update: fresh.update,
-    hits: parsed.map(wanted => search.find(wanted, fresh.manifest, folder)),
+    hits: parsed.map(wanted => search.find(wanted, Zone.new_utc(), fresh.manifest, folder)),
   })
 }
 

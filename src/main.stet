@@ -91,7 +91,7 @@ fn search_mailboxes(text: Str, mailboxes: Mailboxes) -> u8 {
   exit_code = for_each_mailbox(mailboxes, mailbox => {
     name = name_of(mailbox)
     (update, hits) = index.with_index(mailbox.path(), use: (fresh, folder, _) => {
-      (fresh.update, search.find(wanted, fresh.manifest, folder))
+      (fresh.update, search.find(wanted, local, fresh.manifest, folder))
     })
 
     report_update(name, update)

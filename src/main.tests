@@ -458,3 +458,66 @@ test "an index isn't extended over mail that changed just after it was checked" 
     expect run_command("show inbox 1 --raw") == printed(first)
   })
 }
+
+// ## Dates, order and counts
+
+fn letter(date: Str, sender: Str, subject: Str, body: Str) -> Text {
+  "From a@b Tue Mar  5 10:00:00 2024\nDate: {date}\nFrom: {sender}\nSubject: {subject}\n\n{body}\n\n"
+}
+
+const ann = "Ann <ann@a.org>"
+const bob = "Bob <bob@b.org>"
+const cy = "Cy <cy@c.org>"
+
+const old_mail = letter("31 Dec 2023 23:59:59 +0000", ann, "Rent", "The rent for 2024.")
+  + letter("31 Dec 2023 20:00:00 -0500", bob, "Party", "Come early.")
+  + "From ann@a.org\nFrom: {ann}\nSubject: Draft\n\nNot sent.\n\n"
+  + letter("29 Feb 2024 12:00:30 +0000", ann, "Leap", "One more day.")
+  + "From cy@c.org Sat Jun  1 09:00:00 2019\nFrom: {cy}\nSubject: Keys\n\nUnder the mat.\n\n"
+
+const new_mail = letter("1 Mar 2024 00:30:00 +0100", bob, "Late", "Still up?")
+  + letter("29 Feb 2024 13:00:30 +0100", ann, "Tie", "The same second.")
+  + letter("29 Feb 2024 12:00:45 +0000", cy, "Soon", "The same minute.")
+  + letter("1 Mar 2024 00:00:00 +0000", ann, "March", "At midnight.")
+
+table Mail | line: Str {
+  rent     | "old\t1\t2023-12-31 23:59\tAnn <ann@a.org>\tRent\n"
+  party    | "old\t2\t2024-01-01 01:00\tBob <bob@b.org>\tParty\n"
+  draft    | "old\t3\t-\tAnn <ann@a.org>\tDraft\n"
+  leap     | "old\t4\t2024-02-29 12:00\tAnn <ann@a.org>\tLeap\n"
+  keys     | "old\t5\t2019-06-01 09:00\tCy <cy@c.org>\tKeys\n"
+  late     | "new\t1\t2024-02-29 23:30\tBob <bob@b.org>\tLate\n"
+  tie      | "new\t2\t2024-02-29 12:00\tAnn <ann@a.org>\tTie\n"
+  soon     | "new\t3\t2024-02-29 12:00\tCy <cy@c.org>\tSoon\n"
+  march    | "new\t4\t2024-03-01 00:00\tAnn <ann@a.org>\tMarch\n"
+}
+
+fn listed(found: [Mail]) -> CommandResult { printed(found.map(each => each.line).join("")) }
+
+fn with_old_and_new(scene: fn()) {
+  scenarios.run(main, autostart: false, files: [("old", old_mail), ("new", new_mail)], () => {
+    _ = run_command("index old new")
+    scene()
+  })
+}
+
+test "a search finds mail by its date" with scenarios {
+  with_old_and_new(() => {
+    expect run_command("search date:2024..2024-02-29 old new")
+      == listed([:party, :leap, :late, :tie, :soon])
+    query = "from:(ann not date:2024) or date:(..2019-06 or 2024-03-01..)"
+    expect run_command("search '{query}' old new") == listed([:rent, :draft, :keys, :march])
+    expect run_command("search 'rent or date:2023-02-29' old new")
+      == refused(`can't read the query: "2023-02-29" isn't in the calendar`)
+  })
+}
+
+test "a message's day is the local one, and another zone needs no new index" with scenarios {
+  with_old_and_new(() => {
+    expect run_command("TZ=PST8 search date:2024-03 new") == CommandResult { exit_code: 1 }
+    expect run_command("TZ=JST-9 search date:2024-03 new") == printed(
+      Mail.late.line.replace("02-29 23:30", "03-01 08:30")
+        + Mail.march.line.replace("00:00", "09:00")
+    )
+  })
+}

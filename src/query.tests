@@ -8,7 +8,7 @@ fn found(query: Query) -> List<Int> {
     _ = index.add_message([mail.Passage { field: :body, text }])
   }
 
-  query.find(index).keys().sorted()
+  query.find(index, []).keys().sorted()
 }
 
 test "the operators are intersection, union and difference" {

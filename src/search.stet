@@ -1,5 +1,8 @@
 // Looks messages up in a saved index, by a query or by number.
 import io
+import time { Date }
+import zone { Zone }
+import ./dates { day_of }
 import ./mailbox
 import ./manifest { count_in, Manifest, SavedSegment }
 import ./query { Query }
@@ -22,20 +25,27 @@ spec fn ascend_within(hits: [Hit], from: Int, to: Int) -> Bool {
 
 // Whether the hits are right about `whole`, whose messages are numbered from `first`. Each of those
 // is listed exactly if it matches, and has its own entry.
-spec fn are_right_about(hits: [Hit], wanted: Query, whole: Segment, first: Int) -> Bool {
+spec fn are_right_about(
+  hits: [Hit],
+  wanted: Query,
+  local: Zone,
+  whole: Segment,
+  first: Int,
+) -> Bool {
   every message, entry in whole.entries {
-    wanted.matches(whole.postings, message) == (any hit in hits { hit.number == first + message })
+    wanted.matches(whole.postings, message, day_of(entry.summary.date, local))
+        == (any hit in hits { hit.number == first + message })
       and every hit in hits { hit.number != first + message or hit.entry == entry }
   }
 }
 
 // Returns the messages that match, in the mailbox's order. Whether one does depends on no other
 // message, so each segment is searched by itself.
-pub fn find(wanted: Query, index: Manifest, folder: Store) -> List<Hit> {
+pub fn find(wanted: Query, local: Zone, index: Manifest, folder: Store) -> List<Hit> {
   claim if succeeds { ascend_within(result, 1, 1 + count_in(index.segments)) }
   claim every place: Size, whole: Segment {
     if succeeds and place < index.segments.size and index.segments[place].layout.reads_as(whole) {
-      are_right_about(result, wanted, whole, first_number_of(index.segments, place))
+      are_right_about(result, wanted, local, whole, first_number_of(index.segments, place))
     }
   }
 
@@ -52,11 +62,12 @@ pub fn find(wanted: Query, index: Manifest, folder: Store) -> List<Hit> {
     // A later segment's hits have higher numbers, so they leave the earlier segments' hits right.
     invariant every place: Size, whole: Segment {
       if place < done and index.segments[place].layout.reads_as(whole) {
-        are_right_about(hits, wanted, whole, first_number_of(index.segments, place))
+        are_right_about(hits, wanted, local, whole, first_number_of(index.segments, place))
       }
     }
 
-    hits.append(find_in(saved.layout, folder.open_segment(saved), wanted, terms, first_number))
+    file = folder.open_segment(saved)
+    hits.append(find_in(saved.layout, file, wanted, local, terms, first_number))
     first_number += saved.layout.message_count
   }
 
@@ -67,6 +78,7 @@ fn find_in(
   layout: Layout,
   file: io.File,
   wanted: Query,
+  local: Zone,
   terms: Set<Text>,
   first_number: Int,
 ) -> List<Hit> {
@@ -76,16 +88,25 @@ fn find_in(
   }
 
   claim every whole: Segment {
-    if succeeds and layout.reads_as(whole) { are_right_about(result, wanted, whole, first_number) }
+    if succeeds and layout.reads_as(whole) {
+      are_right_about(result, wanted, local, whole, first_number)
+    }
   }
 
-  messages = wanted.find(layout.read_postings(file, terms)).keys().sorted()
+  days: List<Date?> = if wanted.has_date() { read_days(layout, file, local) } else { [] }
+  messages = wanted.find(layout.read_postings(file, terms), days).keys().sorted()
   var hits = List<Hit>()
   for i, entry in take layout.read_entries(file, messages) {
     hits.push(Hit { number: first_number + messages[i], entry })
   }
 
   hits
+}
+
+// The index holds instants and not days, so that it serves in any zone.
+fn read_days(layout: Layout, file: io.File, local: Zone) -> List<Date?> {
+  entries = layout.read_entries(file, List.filled_by(layout.message_count, message => message))
+  entries.map(entry => day_of(entry.summary.date, local))
 }
 
 // Returns a message as it's stored in the mailbox `file`, or none if no message has this number.

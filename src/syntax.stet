@@ -4,6 +4,7 @@
 //     group = item { ["and"] item }
 //     item  = { "not" } [field ":"] ( word | quote words quote | "(" query ")" )
 import scan
+import ./dates
 import ./mail { Field }
 import ./postings { Phrase }
 import ./query { Query }
@@ -13,9 +14,12 @@ pub data BadQuery { reason: Text }
 
 const field_name_bytes = ascii_set_where(c => c.is_letter() or c == '-' or c == '_')
 
+// What a word or phrase stands for: words to look for in these fields, or a date.
+type Scope = words(List<Field>) | date
+
 pub fn parse(text: Str) -> Query {
   var input = scan.new(text)
-  parsed = parse_query(edit input, Field.all) catch TooDeep {} {
+  parsed = parse_query(edit input, :words(Field.all)) catch TooDeep {} {
     fail BadQuery { reason: "its parentheses are nested too deeply" }
   }
 
@@ -23,21 +27,21 @@ pub fn parse(text: Str) -> Query {
   parsed
 }
 
-// `fields` are where to look for a word that names no field of its own.
-fn parse_query(edit input: scan.Scanner, fields: [Field]) -> Query {
+// `scope` is for an item that names no field of its own.
+fn parse_query(edit input: scan.Scanner, scope: Scope) -> Query {
   max_depth 500  // This only keeps the stack from overflowing.
 
-  var groups: List<Query> = [parse_group(edit input, fields)]
-  while eat_operator(edit input, "or") { groups.push(parse_group(edit input, fields)) }
+  var groups: List<Query> = [parse_group(edit input, scope)]
+  while eat_operator(edit input, "or") { groups.push(parse_group(edit input, scope)) }
   any_of(groups)
 }
 
-fn parse_group(edit input: scan.Scanner, fields: [Field]) -> Query {
+fn parse_group(edit input: scan.Scanner, scope: Scope) -> Query {
   var wanted = List<Query>(), unwanted = List<Query>()
   loop {
     var is_wanted = true
     while eat_operator(edit input, "not") { is_wanted = not is_wanted }
-    item = parse_item(edit input, fields)
+    item = parse_item(edit input, scope)
     if is_wanted { wanted.push(item) } else { unwanted.push(item) }
 
     skip_spaces(edit input)
@@ -49,21 +53,23 @@ fn parse_group(edit input: scan.Scanner, fields: [Field]) -> Query {
   if unwanted.is_empty() { kept } else { :without(kept, any_of(unwanted)) }
 }
 
-fn parse_item(edit input: scan.Scanner, outer_fields: [Field]) -> Query {
-  fields: List<Field> = if eat_field(edit input) is some(field) {
-    [field]
-  } else {
-    copy outer_fields
-  }
-
+fn parse_item(edit input: scan.Scanner, outer: Scope) -> Query {
+  scope = eat_field(edit input) else outer
   skip_spaces(edit input)
   if input.eat("(") {
-    inner = parse_query(edit input, fields)
+    inner = parse_query(edit input, scope)
     if not input.eat(")") { fail BadQuery { reason: "a ( has no )" } }
     return inner
   }
 
   text = eat_text(edit input)
+  match scope {
+    :words(fields) => phrase_in(fields, text)
+    :date => :dated(dates.parse(text) catch e { fail BadQuery { reason: "\"{text}\" {e.reason}" } })
+  }
+}
+
+fn phrase_in(fields: [Field], text: Str) -> Query {
   found = words.split(text)
   any_of(fields.map(field => {
     phrase = Phrase.of(found.map(word => postings.term_for(field, word)))
@@ -72,19 +78,21 @@ fn parse_item(edit input: scan.Scanner, outer_fields: [Field]) -> Query {
   }))
 }
 
-fn eat_field(edit input: scan.Scanner) -> Field? {
+fn eat_field(edit input: scan.Scanner) -> Scope? {
   skip_spaces(edit input)
   var ahead = input
   name = ahead.eat_while(field_name_bytes)
   if name.is_empty() or not ahead.eat(":") { return none }
 
+  input = ahead
+  if name.equals_no_case_ascii("date") { return :date }
+
   field = Field.from_name(name.lower_ascii().replace("-", "_")) else {
-    known = Field.all.map(each => each.name.replace("_", "-")).join(", ")
+    known = Field.all.map(each => each.name.replace("_", "-")).join(", ") + ", date"
     fail BadQuery { reason: "{name}: isn't a field ({known}). To search for it, put it in quotes" }
   }
 
-  input = ahead
-  field
+  :words([field])
 }
 
 // Reads a quoted phrase, or an unquoted run of text such as ann@example.com.

@@ -1,8 +1,12 @@
+import zone
+
 // Returns the numbers of the messages that a query finds, out of these.
 fn found_in(messages: [Text], text: Str) -> List<Int> {
   var index = postings.Postings.new()
-  for message in messages { _ = index.add_message(mail.decode(message, none).passages) }
-  parse(text).find(index).keys().sorted()
+  decoded = messages.map(message => mail.decode(message, none))
+  for message in decoded { _ = index.add_message(message.passages) }
+  days = decoded.map(message => dates.day_of(message.summary.date, zone.Zone.new_utc()))
+  parse(text).find(index, days).keys().sorted()
 }
 
 // In a message's number, 1 stands for the word a, 2 for b and 4 for c.
@@ -47,6 +51,23 @@ test "each field finds its own header, and no other" {
   expect found_in(messages, "fox") == [0, 1, 2, 3, 4, 5, 6, 7]
 }
 
+test "date is written like any field" {
+  messages: List<Text> = [
+    "Date: 1 Jun 2019 09:00 +0000\nFrom: ann\n\n2024",
+    "Date: 5 Mar 2024 09:00 +0000\nFrom: ann\n\nnone",
+    "Date: 6 Mar 2024 09:00 +0000\nFrom: bob\n\ndate",
+    "From: bob\n\n",
+  ]
+  expect found_in(messages, each("date:2024", "DATE: 2024-03", `date:"2020.."`, "date:“2024”"))
+    == [1, 2]
+  expect found_in(messages, "from:ann date:(2019 or 2022..)") == [0, 1]
+  expect found_in(messages, each("not date:2024", "date:(not 2024)")) == [0, 3]
+  expect found_in(messages, each("date:none", "not date:0000..")) == [3]
+  expect found_in(messages, each("date:(2024 from:ann)", "from:(ann date:2024)", "none")) == [1]
+  expect found_in(messages, each("2024", "date:(body:2024)", "date:2019 2024")) == [0]
+  expect found_in(messages, each("date", "date:(2024 and 2024-03-06..)")) == [2]
+}
+
 fn reason_for(text: Str) -> Text {
   _ = parse(text) catch e { return e.reason }
   "accepted"
@@ -63,6 +84,19 @@ test "a mistake is refused with its reason" {
   expect reason_for("form:ann").starts_with("form: isn't a field (subject, from, ")
   expect reason_for("a -b") == `write "not" in place of the dash in -b`
   expect reason_for("(".repeat(100_000)) == "its parentheses are nested too deeply"
+}
+
+test "a bad date is refused by name, wherever it stands" {
+  value = each("2024-3", "2023-02-29", "2021..2019", "..", "fox", "2024*", "-2024", "from:ann")
+  query = each("date:{value}", "a or not date:\"{value}\"", "from:(a date:(2024 or date:{value}))")
+  expect reason_for(query).contains(value)
+}
+
+test "a bad date's reason says what's wrong with it" {
+  expect reason_for("date:24").starts_with(`"24" isn't a date. Write 2024, `)
+  expect reason_for("date:2023-02-29") == `"2023-02-29" isn't in the calendar`
+  expect reason_for("date:2021..2019") == `"2021..2019" ends before it begins`
+  expect reason_for("day:2024").contains("body, date)")
 }
 
 test "any text is parsed or refused" (text: Text) { _ = reason_for(text) }
