@@ -6,6 +6,7 @@ import system
 import zone
 import ./display
 import ./index
+import ./listing { Limit, Row }
 import ./mail
 import ./mailbox { unpack }
 import ./search
@@ -30,15 +31,20 @@ type Command =
   // build each mailbox's index, or bring it up to date
   | index(mailboxes: Mailboxes)
   // list the messages that match, as in 'from:ann "red fox" not (lunch or tea)'
-  | search(query: Text, mailboxes: Mailboxes)
+  | search(query: Text, mailboxes: Mailboxes, Search)
   // print a message, by its number in a search
   | show(mailbox: cli.File, number: Int, Show)
+
+data Search {
+  limit: Limit?,  // print only the first N lines
+}
 
 data Show {
   raw: Bool,  // print its exact bytes, from the separator line on
 }
 
 Command is cli.Cli
+Search is cli.Cli { limit as "--limit N" }
 Show is cli.Cli
 
 type Mailboxes = List<cli.File> where it.size > 0
@@ -84,10 +90,10 @@ fn index_mailbox(mailbox: cli.File) {
   io.write_stdout("{name_of(mailbox)}: {done}\n")
 }
 
-fn search_mailboxes(text: Str, mailboxes: Mailboxes) -> u8 {
+fn search_mailboxes(text: Str, mailboxes: Mailboxes, options: Search) -> u8 {
   wanted = syntax.parse(text) catch e { return report("can't read the query: {e.reason}") }
   local = zone.local(system.time_zone()) catch e { return report("{e}") }
-  var has_match = false
+  var match_count: Size = 0
   exit_code = for_each_mailbox(mailboxes, mailbox => {
     name = name_of(mailbox)
     (update, hits) = index.with_index(mailbox.path(), use: (fresh, folder, _) => {
@@ -95,14 +101,18 @@ fn search_mailboxes(text: Str, mailboxes: Mailboxes) -> u8 {
     })
 
     report_update(name, update)
-    for run in hits.chunks(results_per_write) {
-      io.write_stdout(run.map(hit => "{display.result_line(name, hit, local)}\n").join(""))
-    }
-
-    if not hits.is_empty() { has_match = true }
+    rows = hits.map(hit => Row { mailbox: name, hit })
+    print_rows(listing.within_limit(rows, match_count, options.limit), local)
+    match_count += hits.size
   })
 
-  if exit_code == 0 and not has_match { exit_no_match } else { exit_code }
+  if exit_code == 0 and match_count == 0 { exit_no_match } else { exit_code }
+}
+
+fn print_rows(rows: [Row], local: zone.Zone) {
+  for run in rows.chunks(results_per_write) {
+    io.write_stdout(run.map(row => "{display.result_line(row.mailbox, row.hit, local)}\n").join(""))
+  }
 }
 
 type ShowError = renumbered | no_such_message(Int)
@@ -136,7 +146,7 @@ fn main() -> u8 {
   command = cli.read<Command>("mailindex") catch e { return cli.report(e) }
   match command {
     :index(mailboxes) => for_each_mailbox(mailboxes, index_mailbox)
-    :search(text, mailboxes) => search_mailboxes(text, mailboxes)
+    :search(text, mailboxes, options) => search_mailboxes(text, mailboxes, options)
     :show(named, number, options) =>
       for_each_mailbox([named], each => show_message(each, number, options))
   }

@@ -521,3 +521,38 @@ test "a message's day is the local one, and another zone needs no new index" wit
     )
   })
 }
+
+test "a limit gives the first lines of the whole answer" with scenarios {
+  with_old_and_new(() => {
+    for limit in 1..=10 {
+      expect run_command("search --limit {limit} 'not nothing' old new")
+        == listed(Mail.all.first_items(limit))
+    }
+
+    expect run_command("search --limit {"9".repeat(30)} 'not nothing' old new") == listed(Mail.all)
+    query = "2024 or date:none or date:2024-02-29 not from:ann"
+    expect run_command("search --limit 3 '{query}' old new") == listed([:rent, :draft, :late])
+    expect run_command("search --limit 1 nothing old new") == CommandResult { exit_code: 1 }
+  })
+}
+
+test "every mailbox is still checked and indexed once the limit is reached" with scenarios {
+  with_old_and_new(() => {
+    write_file("new", new_mail + lunch)
+    expect run_command("search --limit 1 from:ann old gone new") == CommandResult {
+      exit_code: 2,
+      stdout: Mail.rent.line,
+      stderr: "mailindex: gone: no such file or folder\n"
+        + "mailindex: new: added the new mail to the index\n",
+    }
+  })
+}
+
+test "a bad option is refused before any index is touched" with scenarios {
+  options = each("--limit 0", "--limit -1", "--limit 1.5", "--limit ten", "--limit=")
+  with_tool(() => {
+    result = run_command("search {options} fox inbox")
+    expect result.exit_code == 2 and result.stdout == "" and result.stderr.contains(options[..6])
+    expect index_files().is_empty()
+  })
+}
