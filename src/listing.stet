@@ -4,6 +4,19 @@ import ./search { Hit }
 // One line of the answer.
 pub data Row { mailbox: Str, hit: read Hit }
 
+pub type Order = newest | oldest
+
+// Rows that tie stay in the order that they came in.
+pub fn sort(edit rows: List<Row>, order: Order) { rows.sort_by_int(row => rank(row, order)) }
+
+fn rank(row: Row, order: Order) -> Int {
+  moment = row.hit.entry.summary.date else return Int.max_value()
+  match order {
+    :newest => -moment.seconds()
+    :oldest => moment.seconds()
+  }
+}
+
 // The most lines to print. A number that's too large for a Size is as good as no limit.
 pub data Limit { lines: Size } where lines >= 1
 

@@ -9,6 +9,7 @@ import ./index
 import ./listing { Limit, Row }
 import ./mail
 import ./mailbox { unpack }
+import ./query { Query }
 import ./search
 import ./store
 import ./syntax
@@ -36,7 +37,8 @@ type Command =
   | show(mailbox: cli.File, number: Int, Show)
 
 data Search {
-  limit: Limit?,  // print only the first N lines
+  sort: listing.Order?,  // give one list across all the mailboxes, by date
+  limit: Limit?,         // print only the first N lines
 }
 
 data Show {
@@ -44,7 +46,7 @@ data Show {
 }
 
 Command is cli.Cli
-Search is cli.Cli { limit as "--limit N" }
+Search is cli.Cli { sort as "--sort", limit as "--limit N" }
 Show is cli.Cli
 
 type Mailboxes = List<cli.File> where it.size > 0
@@ -61,6 +63,10 @@ fn report(message: Str) -> u8 {
   io.report(exit_trouble, "mailindex: {system.unquoted_line(message)}")
 }
 
+fn report_io(failure: io.Error) -> u8 {
+  if failure.reason is :closed { exit_closed_pipe } else { report(failure.unquoted()) }
+}
+
 fn report_update(name: Str, update: index.Update) {
   if update is not :kept { io.print_error("mailindex: {name}: {update.description}") }
 }
@@ -71,11 +77,12 @@ fn for_each_mailbox<E: Shown>(named: Mailboxes, handle: fn(cli.File) fails io.Er
   for mailbox in without_indexes(named) {
     handle(mailbox) catch failure {
       exit_code = match failure {
-        io.Error { reason: :closed, .. } => return exit_closed_pipe
-        io.Error(e) => report(e.unquoted())
+        io.Error(e) => report_io(e)
         else => report("{name_of(mailbox)}: {failure}")
       }
     }
+
+    if exit_code == exit_closed_pipe { break }
   }
 
   exit_code
@@ -90,23 +97,70 @@ fn index_mailbox(mailbox: cli.File) {
   io.write_stdout("{name_of(mailbox)}: {done}\n")
 }
 
+// What a search found in one mailbox.
+data Found { name: Text, hits: List<search.Hit> }
+
+fn Found.rows(self) -> List<Row> { @hits.map(hit => Row { mailbox: @name, hit }) }
+
+fn search_mailbox(mailbox: cli.File, wanted: Query, local: zone.Zone) -> Found {
+  (update, hits) = index.with_index(mailbox.path(), use: (fresh, folder, _) => {
+    (fresh.update, search.find(wanted, local, fresh.manifest, folder))
+  })
+
+  name = name_of(mailbox)
+  report_update(name, update)
+  Found { name, hits }
+}
+
 fn search_mailboxes(text: Str, mailboxes: Mailboxes, options: Search) -> u8 {
   wanted = syntax.parse(text) catch e { return report("can't read the query: {e.reason}") }
   local = zone.local(system.time_zone()) catch e { return report("{e}") }
-  var match_count: Size = 0
-  exit_code = for_each_mailbox(mailboxes, mailbox => {
-    name = name_of(mailbox)
-    (update, hits) = index.with_index(mailbox.path(), use: (fresh, folder, _) => {
-      (fresh.update, search.find(wanted, local, fresh.manifest, folder))
+  (exit_code, match_count) = if options.sort is some(order) {
+    answer_at_end(mailboxes, wanted, local, (edit rows) => {
+      listing.sort(edit rows, order)
+      print_rows(listing.within_limit(rows, 0, options.limit), local)
     })
-
-    report_update(name, update)
-    rows = hits.map(hit => Row { mailbox: name, hit })
-    print_rows(listing.within_limit(rows, match_count, options.limit), local)
-    match_count += hits.size
-  })
+  } else {
+    list_in_turn(mailboxes, wanted, local, options.limit)
+  }
 
   if exit_code == 0 and match_count == 0 { exit_no_match } else { exit_code }
+}
+
+// Prints each mailbox's results before it searches the next. Returns the exit code, and the number
+// of matches.
+fn list_in_turn(
+  mailboxes: Mailboxes,
+  wanted: Query,
+  local: zone.Zone,
+  limit: Limit?,
+) -> (u8, Size) {
+  var match_count: Size = 0
+  exit_code = for_each_mailbox(mailboxes, mailbox => {
+    found = search_mailbox(mailbox, wanted, local)
+    print_rows(listing.within_limit(found.rows(), match_count, limit), local)
+    match_count += found.hits.size
+  })
+
+  (exit_code, match_count)
+}
+
+// Searches all the mailboxes, and then has `answer` print what it makes of their results. Returns
+// the exit code, and the number of matches.
+fn answer_at_end(
+  mailboxes: Mailboxes,
+  wanted: Query,
+  local: zone.Zone,
+  answer: fn(edit List<Row>) fails io.Error,
+) -> (u8, Size) {
+  var searched = List<Found>()
+  var exit_code = for_each_mailbox(mailboxes, mailbox => {
+    searched.push(search_mailbox(mailbox, wanted, local))
+  })
+
+  var rows = searched.flat_map(found => found.rows())
+  answer(edit rows) catch e { exit_code = report_io(e) }
+  (exit_code, rows.size)
 }
 
 fn print_rows(rows: [Row], local: zone.Zone) {

@@ -549,10 +549,46 @@ test "every mailbox is still checked and indexed once the limit is reached" with
 }
 
 test "a bad option is refused before any index is touched" with scenarios {
-  options = each("--limit 0", "--limit -1", "--limit 1.5", "--limit ten", "--limit=")
+  options = each(
+    "--limit 0",
+    "--limit -1",
+    "--limit 1.5",
+    "--limit ten",
+    "--limit=",
+    "--sort new",
+    "--sort=",
+  )
   with_tool(() => {
     result = run_command("search {options} fox inbox")
     expect result.exit_code == 2 and result.stdout == "" and result.stderr.contains(options[..6])
     expect index_files().is_empty()
+  })
+}
+
+test "a sorted search gives one list, with ties as named and undated mail last" with scenarios {
+  with_old_and_new(() => {
+    expect run_command("search --sort newest 'not subject:late' old new")
+      == listed([:march, :soon, :leap, :tie, :party, :rent, :keys, :draft])
+    expect run_command("search --sort oldest 'not subject:late' old new")
+      == listed([:keys, :rent, :party, :leap, :tie, :soon, :march, :draft])
+    expect run_command("search --sort oldest --limit 4 'date:(2024 or none)' new old gone")
+      == CommandResult {
+        ..refused("gone: no such file or folder"),
+        stdout: listed([:party, :tie, :leap, :soon]).stdout,
+      }
+
+    expect run_command("search --sort newest nothing old new") == CommandResult { exit_code: 1 }
+  })
+}
+
+test "the order is by instant, even where the clocks go back" with scenarios {
+  with_tool(() => {
+    write_file(
+      "box",
+      letter("3 Nov 2024 01:10 -0800", "", "Later", "fox")
+        + letter("3 Nov 2024 01:50 -0700", "", "Earlier", "fox"),
+    )
+    expect run_command("TZ=PST8PDT,M3.2.0,M11.1.0 search --sort oldest fox box").stdout
+      == "box\t2\t2024-11-03 01:50\t\tEarlier\nbox\t1\t2024-11-03 01:10\t\tLater\n"
   })
 }

@@ -42,7 +42,8 @@ code=0
 [ ! -e pipe.index ]
 
 # Output that can't be written is trouble like any other.
-for command in 'index original' 'search dog original' 'show original 1' 'show --raw original 1'; do
+for command in 'index original' 'search dog original' 'search --sort newest dog original' \
+    'show original 1' 'show --raw original 1'; do
   code=0
   "$PROGRAM" $command > /dev/full 2> err || code=$?
   [ "$code" = 2 ]
@@ -52,7 +53,8 @@ done
 # A reader that has seen enough, as head has, ends a command quietly.
 (cat original && yes 'red dog' | head -n 200000 && yes 'From - 9:00:00' | head -n 20000) > long
 "$PROGRAM" index long
-for command in 'search not(cat) long long' 'show long 1' 'show --raw long 1'; do
+for command in 'search not(cat) long long' 'search --sort oldest not(cat) long long' \
+    'show long 1' 'show --raw long 1'; do
   (code=0; "$PROGRAM" $command 2> err || code=$?; echo "$code" > code) | head -n 1
   [ "$(cat code)" = 141 ]
   [ ! -s err ]
