@@ -1,7 +1,7 @@
 // Decides whether a saved index can still be trusted, and lends out one that matches the mailbox.
 import io
 import ./indexer
-import ./mailbox { Prefix, Rewritten }
+import ./mailbox { Fingerprint, Prefix, Rewritten, Stamp }
 import ./manifest { Manifest }
 import ./segment { Damaged }
 import ./store { Store }
@@ -39,15 +39,20 @@ pub fn with_index<T: Owned>(
 
   // Mail programs don't wait for this one. Appending does no harm, but after a rewrite the answer
   // could be a mix of old mail and new. The next run will refuse the index, for the same reason.
+  check_unchanged(path, index.manifest.fingerprint, at_start)
+  answer
+}
+
+// Fails unless the mailbox still begins with the `indexed` bytes. It has to have been found to do
+// so after `stamp` was taken, because it isn't read if it still has that stamp.
+pub fn check_unchanged(path: Path, indexed: Fingerprint, stamp: Stamp?) {
   // The mailbox is opened again since a rewrite may put a new file in its place.
   current = io.open(path) catch io.Error { reason: :missing, .. } { fail Rewritten {} }
-  if mailbox.stamp_of(current) != at_start or at_start is none {
+  if mailbox.stamp_of(current) != stamp or stamp is none {
     var prefix = Prefix.new()
-    prefix.read_to(current, index.manifest.fingerprint.size)
-    if prefix.fingerprint() != index.manifest.fingerprint { fail Rewritten {} }
+    prefix.read_to(current, indexed.size)
+    if prefix.fingerprint() != indexed { fail Rewritten {} }
   }
-
-  answer
 }
 
 fn refresh(folder: Store, file: io.File, segment_bytes: Size) -> Index {

@@ -8,7 +8,7 @@ import ./display
 import ./index
 import ./listing { Limit, Row }
 import ./mail
-import ./mailbox { unpack }
+import ./mailbox { Fingerprint, Stamp, stamp_of, unpack }
 import ./query { Query }
 import ./search
 import ./store
@@ -71,17 +71,23 @@ fn report_update(name: Str, update: index.Update) {
   if update is not :kept { io.print_error("mailindex: {name}: {update.description}") }
 }
 
+// Does some work on a mailbox, and reports it if it fails. Returns the exit code.
+fn attempt<E: Shown>(mailbox: cli.File, work: fn() fails io.Error | E) -> u8 {
+  work() catch failure {
+    return match failure {
+      io.Error(e) => report_io(e)
+      else => report("{name_of(mailbox)}: {failure}")
+    }
+  }
+
+  0
+}
+
 // Reports each mailbox that fails, and goes on to the next. Returns the exit code.
 fn for_each_mailbox<E: Shown>(named: Mailboxes, handle: fn(cli.File) fails io.Error | E) -> u8 {
   var exit_code: u8 = 0
   for mailbox in without_indexes(named) {
-    handle(mailbox) catch failure {
-      exit_code = match failure {
-        io.Error(e) => report_io(e)
-        else => report("{name_of(mailbox)}: {failure}")
-      }
-    }
-
+    exit_code = max(exit_code, attempt(mailbox, () => handle(mailbox)))
     if exit_code == exit_closed_pipe { break }
   }
 
@@ -97,19 +103,31 @@ fn index_mailbox(mailbox: cli.File) {
   io.write_stdout("{name_of(mailbox)}: {done}\n")
 }
 
-// What a search found in one mailbox.
-data Found { name: Text, hits: List<search.Hit> }
+// What a search found in one mailbox, and what it takes to tell whether that still holds.
+data Found {
+  mailbox: cli.File,
+  name: Text,
+  hits: List<search.Hit>,
+  indexed: Fingerprint,
+  stamp: Stamp?,
+}
+
+fn Found.check(self) { index.check_unchanged(@mailbox.path(), @indexed, @stamp) }
 
 fn Found.rows(self) -> List<Row> { @hits.map(hit => Row { mailbox: @name, hit }) }
 
 fn search_mailbox(mailbox: cli.File, wanted: Query, local: zone.Zone) -> Found {
-  (update, hits) = index.with_index(mailbox.path(), use: (fresh, folder, _) => {
-    (fresh.update, search.find(wanted, local, fresh.manifest, folder))
+  name = name_of(mailbox)
+  (update, found) = index.with_index(mailbox.path(), use: (fresh, folder, file) => {
+    hits = search.find(wanted, local, fresh.manifest, folder)
+
+    // This is taken before `with_index` makes its last check, which vouches for it.
+    stamp = stamp_of(file)
+    (fresh.update, Found { mailbox, name, hits, indexed: fresh.manifest.fingerprint, stamp })
   })
 
-  name = name_of(mailbox)
   report_update(name, update)
-  Found { name, hits }
+  found
 }
 
 fn search_mailboxes(text: Str, mailboxes: Mailboxes, options: Search) -> u8 {
@@ -158,7 +176,13 @@ fn answer_at_end(
     searched.push(search_mailbox(mailbox, wanted, local))
   })
 
-  var rows = searched.flat_map(found => found.rows())
+  // One may have been rewritten while a later one was being searched.
+  var rows = List<Row>()
+  for found in searched {
+    code = attempt(found.mailbox, () => found.check())
+    if code == 0 { rows.append(found.rows()) } else { exit_code = code }
+  }
+
   answer(edit rows) catch e { exit_code = report_io(e) }
   (exit_code, rows.size)
 }

@@ -592,3 +592,72 @@ test "the order is by instant, even where the clocks go back" with scenarios {
       == "box\t2\t2024-11-03 01:50\t\tEarlier\nbox\t1\t2024-11-03 01:10\t\tLater\n"
   })
 }
+
+// Whether new's first index is half built, which shows that new is being searched.
+fn is_indexing_new() -> Bool {
+  names = scenarios.main_host().edit_disk(disk => disk.files.keys())
+  names.any(name => name.contains("new.index/") and name.ends_with(".segment"))
+    and not names.any(name => name.ends_with("new.index/manifest"))
+}
+
+// Searches old and then new, and calls `change` while new is being searched. Returns the result,
+// less the line which says that new's index was built.
+fn search_while_old_changes(options: Str, age: Duration, change: concurrent fn()) -> CommandResult {
+  for operation in 1..=last_operation {
+    for name in scenarios.main_host().edit_disk(disk => disk.files.keys()) {
+      if name.contains("new.index/") { scenarios.remove_file(name) }
+    }
+
+    _ = tasks.sleep(age)
+    (result, is_changed) = sim.pause_at_file_operation(
+      operation,
+      1m,
+      () => run_command("search {options} old new"),
+      _ => {
+        if not is_indexing_new() { return false }
+        change()
+        true
+      },
+    )
+
+    if is_changed == true {
+      stderr = result.stderr.replace("mailindex: new: built the index\n", "")
+      return CommandResult { ..result, stderr }
+    }
+  }
+
+  panic("the search reaches new")
+}
+
+test "a mailbox that's rewritten while a later one is searched is left out of the whole answer"
+    with scenarios {
+  options = each("--sort oldest from:ann", "--sort oldest --limit 1 from:ann", "--sort newest late")
+  age = each(0s, 1m)  // An older mailbox's times are trusted, and a newer one's aren't.
+  contents: Text? = each(old_mail.replace("mat", "cat"), old_mail[..100], none)
+  with_old_and_new(() => {
+    result = search_while_old_changes(options, age, () => {
+      if contents is some(text) { write_file("old", text) } else { scenarios.remove_file("old") }
+    })
+
+    expect result == CommandResult {
+      ..refused("old: the mailbox was rewritten while it was being read, so try again"),
+      stdout: run_command("search {options} new").stdout,
+    }
+  })
+}
+
+test "a mailbox that only gains mail while a later one is searched is still listed" with scenarios {
+  age = each(0s, 1m)
+  with_old_and_new(() => {
+    deliver = old_mail + lunch
+    expect search_while_old_changes("--sort oldest from:ann", age, () => write_file("old", deliver))
+      == listed([:rent, :leap, :tie, :march, :draft])
+  })
+}
+
+test "two sorted searches at once don't wait for each other, whichever mailbox each names first"
+    with scenarios {
+  with_old_and_new(() => {
+    check_concurrent("search --sort newest ann old new", "search --sort oldest ann new old")
+  })
+}
