@@ -19,7 +19,12 @@ pub fn Days.has(self, day: Date?) -> Bool {
   }
 }
 
-pub type Unit = year | month | day
+// `width` is how much of 2024-03-05 it takes to name one.
+pub table Unit | width: Size {
+  year         | 4
+  month        | 7
+  day          | 10
+}
 
 // Returns the first and last days of the year, month or day that `day` is in.
 fn Unit.around(self, day: Date) -> (Date, Date) {
@@ -29,6 +34,33 @@ fn Unit.around(self, day: Date) -> (Date, Date) {
     :month => (day.year_month().first_day(), day.year_month().last_day())
     :day => (day, day)
   }
+}
+
+pub fn Unit.period_of(self, day: Date?) -> Days {
+  (first, last) = @around(day else return :undated)
+  :span(first, last)
+}
+
+// Writes one of this unit's periods as `date:` takes it.
+pub fn Unit.name_of(self, period: Days) -> Text {
+  :span(first, _) = period else return "none"
+  "{first}"[..@width]
+}
+
+pub data Count { period: Days, matches: Int }
+
+// Counts the days in each period that has any. The oldest comes first, and the undated last.
+pub fn count_by(unit: Unit, days: [Date?]) -> List<Count> {
+  var totals = Map<Days, Int>()
+  for day in days { totals.increment(unit.period_of(day)) }
+
+  var counts = totals.map((period, matches) => Count { period, matches })
+  counts.sort_by_int(count => rank(count.period))
+  counts
+}
+
+fn rank(period: Days) -> Int {
+  if period is :span(first, _) { first.day_number() } else { Int.max_value() }
 }
 
 pub table BadDays | reason: Str {

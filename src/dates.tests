@@ -81,3 +81,8 @@ test "any time has a day, and no time has none" (date: Moment?) {
   local = zone.parse_posix(each("UTC0", "XXX-24:59", "XXX24:59")) else panic("it's a rule")
   expect (day_of(date, local) is none) == (date is none)
 }
+
+test "a period's name reads back as that period" (day: Date?, unit: Unit) {
+  period = unit.period_of(day)
+  expect period.has(day) and parse(unit.name_of(period)) == period
+}

@@ -4,6 +4,7 @@ import io
 import printf
 import system
 import zone
+import ./dates
 import ./display
 import ./index
 import ./listing { Limit, Row }
@@ -39,14 +40,15 @@ type Command =
 data Search {
   sort: listing.Order?,  // give one list across all the mailboxes, by date
   limit: Limit?,         // print only the first N lines
-}
+  count: dates.Unit?,    // in place of results, print the number of matches in each period
+} where count is none or (sort is none and limit is none), "--count can't go with --sort or --limit"
 
 data Show {
   raw: Bool,  // print its exact bytes, from the separator line on
 }
 
 Command is cli.Cli
-Search is cli.Cli { sort as "--sort", limit as "--limit N" }
+Search is cli.Cli { sort as "--sort", limit as "--limit N", count as "--count" }
 Show is cli.Cli
 
 type Mailboxes = List<cli.File> where it.size > 0
@@ -133,7 +135,9 @@ fn search_mailbox(mailbox: cli.File, wanted: Query, local: zone.Zone) -> Found {
 fn search_mailboxes(text: Str, mailboxes: Mailboxes, options: Search) -> u8 {
   wanted = syntax.parse(text) catch e { return report("can't read the query: {e.reason}") }
   local = zone.local(system.time_zone()) catch e { return report("{e}") }
-  (exit_code, match_count) = if options.sort is some(order) {
+  (exit_code, match_count) = if options.count is some(unit) {
+    answer_at_end(mailboxes, wanted, local, (edit rows) => print_counts(rows, unit, local))
+  } else if options.sort is some(order) {
     answer_at_end(mailboxes, wanted, local, (edit rows) => {
       listing.sort(edit rows, order)
       print_rows(listing.within_limit(rows, 0, options.limit), local)
@@ -190,6 +194,13 @@ fn answer_at_end(
 fn print_rows(rows: [Row], local: zone.Zone) {
   for run in rows.chunks(results_per_write) {
     io.write_stdout(run.map(row => "{display.result_line(row.mailbox, row.hit, local)}\n").join(""))
+  }
+}
+
+fn print_counts(rows: [Row], unit: dates.Unit, local: zone.Zone) {
+  days = rows.map(row => dates.day_of(row.hit.entry.summary.date, local))
+  for run in dates.count_by(unit, days).chunks(results_per_write) {
+    io.write_stdout(run.map(count => "{unit.name_of(count.period)}\t{count.matches}\n").join(""))
   }
 }
 

@@ -557,6 +557,10 @@ test "a bad option is refused before any index is touched" with scenarios {
     "--limit=",
     "--sort new",
     "--sort=",
+    "--count week",
+    "--count=",
+    "--count year --limit 1",
+    "--count day --sort newest",
   )
   with_tool(() => {
     result = run_command("search {options} fox inbox")
@@ -631,7 +635,12 @@ fn search_while_old_changes(options: Str, age: Duration, change: concurrent fn()
 
 test "a mailbox that's rewritten while a later one is searched is left out of the whole answer"
     with scenarios {
-  options = each("--sort oldest from:ann", "--sort oldest --limit 1 from:ann", "--sort newest late")
+  options = each(
+    "--sort oldest from:ann",
+    "--sort oldest --limit 1 from:ann",
+    "--sort newest late",
+    "--count year from:ann",
+  )
   age = each(0s, 1m)  // An older mailbox's times are trusted, and a newer one's aren't.
   contents: Text? = each(old_mail.replace("mat", "cat"), old_mail[..100], none)
   with_old_and_new(() => {
@@ -659,5 +668,29 @@ test "two sorted searches at once don't wait for each other, whichever mailbox e
     with scenarios {
   with_old_and_new(() => {
     check_concurrent("search --sort newest ann old new", "search --sort oldest ann new old")
+  })
+}
+
+test "a count covers all the mailboxes, from the oldest period to none" with scenarios {
+  with_old_and_new(() => {
+    expect run_command("search --count month 'not party' old new")
+      == printed("2019-06\t1\n2023-12\t1\n2024-02\t4\n2024-03\t1\nnone\t1\n")
+    expect run_command("TZ=JST-9 search --count day date:2024 old new")
+      == printed("2024-01-01\t2\n2024-02-29\t3\n2024-03-01\t2\n")
+    expect run_command("search --count year from:ann old gone new") == CommandResult {
+      ..refused("gone: no such file or folder"),
+      stdout: "2023\t1\n2024\t3\nnone\t1\n",
+    }
+
+    expect run_command("search --count year nothing old new") == CommandResult { exit_code: 1 }
+    expect run_command("search --count year --limit 1 rent old new")
+      == refused("--count can't go with --sort or --limit (see --help)")
+  })
+}
+
+test "a count is in plain digits" with scenarios {
+  with_tool(() => {
+    write_file("box", "From a@b Tue Mar  5 10:00:00 2024\n\n".repeat(1000))
+    expect run_command("search --count year date:2024 box").stdout == "2024\t1000\n"
   })
 }

@@ -43,7 +43,7 @@ code=0
 
 # Output that can't be written is trouble like any other.
 for command in 'index original' 'search dog original' 'search --sort newest dog original' \
-    'show original 1' 'show --raw original 1'; do
+    'search --count day dog original' 'show original 1' 'show --raw original 1'; do
   code=0
   "$PROGRAM" $command > /dev/full 2> err || code=$?
   [ "$code" = 2 ]
