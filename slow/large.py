@@ -33,3 +33,26 @@ check("a line that takes 100 MB to settle", [SEPARATOR, b"From a@b\n", b"a" * 10
 check("ten million different words", [SEPARATOR, b"\n"] + [b"x%d\n" % n for n in range(10**7)], 1)
 check("one very long word", [SEPARATOR, b"\na", "\u0301\u0323".encode() * 2_000_000, b"\n"], 1)
 check("a very long query", [], 0, " or ".join(["needle"] + [f"q{n}" for n in range(10_000)]))
+
+
+def check_dates(count):
+    """Searches `count` messages, which are out of order, with dates 15 minutes apart."""
+    with tempfile.TemporaryDirectory() as folder:
+        path = os.path.join(folder, "box")
+        with open(path, "w") as box:
+            for n in range(count):
+                box.write(f"From a@b {time.asctime(time.gmtime(n * 7919 % count * 900))}\n\n")
+        subprocess.check_output([PROGRAM, "index", path])
+        for arguments, line_count in [
+            (["date:2024"], 366 * 96),
+            (["--sort", "newest", "not fox"], count),
+            (["--sort", "oldest", "--limit", "10", "date:1970.."], 10),
+            (["--count", "day", "not fox"], -(-count // 96)),
+        ]:
+            start = time.monotonic()
+            output = subprocess.check_output([PROGRAM, "search", *arguments, path], env={"TZ": "UTC"})
+            assert output.count(b"\n") == line_count, arguments
+            print(f"{count:,} dated messages, {' '.join(arguments)}: {time.monotonic() - start:.1f} s")
+
+
+check_dates(5_000_000)
