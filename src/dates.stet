@@ -13,6 +13,13 @@ pub fn day_of(date: Moment?, local: zone.Zone) -> Date? {
 pub type Days = span(first: Date, last: Date) | undated
 
 pub fn Days.has(self, day: Date?) -> Bool {
+  claim if self is :span(first, last) and day is some(known) {
+    result == (time.days_between(first, known) >= 0 and time.days_between(known, last) >= 0)
+  }
+
+  // Undated mail is found by `none` alone, and `none` finds nothing else.
+  claim if self is :undated or day is none { result == (self is :undated and day is none) }
+
   match self {
     :span(first, last) => day is some(known) and first <= known <= last
     :undated => day is none
@@ -36,9 +43,24 @@ fn Unit.around(self, day: Date) -> (Date, Date) {
   }
 }
 
+// Whether two messages with these days belong in the same count.
+spec fn Unit.joins(self, day: Date?, other: Date?) -> Bool {
+  match (day, other, self) {
+    (some(a), some(b), :year) => a.year == b.year
+    (some(a), some(b), :month) => a.year == b.year and a.month == b.month
+    else => day == other
+  }
+}
+
 pub fn Unit.period_of(self, day: Date?) -> Days {
+  claim every other: Date? { result.has(other) == @joins(day, other) }
+
   (first, last) = @around(day else return :undated)
   :span(first, last)
+}
+
+spec fn Unit.is_period(self, period: Days) -> Bool {
+  period == @period_of(if period is :span(first, _) { first } else { none })
 }
 
 // Writes one of this unit's periods as `date:` takes it.
@@ -47,16 +69,52 @@ pub fn Unit.name_of(self, period: Days) -> Text {
   "{first}"[..@width]
 }
 
+spec fn Days.ends_before(self, other: Days) -> Bool {
+  self is :span(_, last) and if other is :span(first, _) { last < first }
+}
+
 pub data Count { period: Days, matches: Int }
 
 // Counts the days in each period that has any. The oldest comes first, and the undated last.
 pub fn count_by(unit: Unit, days: [Date?]) -> List<Count> {
+  // Each count is of just the days that a search for its period finds.
+  claim every count in result {
+    count.matches == days.count(day => count.period.has(day)) and count.matches > 0
+  }
+
+  // No match is left out, and none is counted twice.
+  claim every day in days {
+    any count in result { count.period == unit.period_of(day) }
+  }
+
+  claim every j in 0..result.size, i in 0..j { result[i].period.ends_before(result[j].period) }
+
   var totals = Map<Days, Int>()
-  for day in days { totals.increment(unit.period_of(day)) }
+  for done, day in days {
+    invariant every period, total in totals {
+      unit.is_period(period) and total == days[..done].count(each => period.has(each)) and total > 0
+    }
+
+    invariant every each in days[..done] { totals.has(unit.period_of(each)) }
+
+    totals.increment(unit.period_of(day))
+  }
 
   var counts = totals.map((period, matches) => Count { period, matches })
+  prove every j in 0..counts.size, i in 0..j { counts[i].period != counts[j].period }
   counts.sort_by_int(count => rank(count.period))
+  prove every j in 0..counts.size, i in 0..j { counts[i].period != counts[j].period }
+  prove every count in counts { unit.is_period(count.period) }
+  prove every j in 0..counts.size, i in 0..j { counts[i].period.ends_before(counts[j].period) } by {
+    periods_follow(unit, counts[i].period, counts[j].period)
+  }
+
   counts
+}
+
+proof fn periods_follow(unit: Unit, period: Days, next: Days) {
+  require unit.is_period(period), unit.is_period(next), period != next, rank(period) <= rank(next)
+  claim period.ends_before(next)
 }
 
 fn rank(period: Days) -> Int {

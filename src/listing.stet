@@ -6,8 +6,23 @@ pub data Row { mailbox: Str, hit: read Hit }
 
 pub type Order = newest | oldest
 
-// Rows that tie stay in the order that they came in.
-pub fn sort(edit rows: List<Row>, order: Order) { rows.sort_by_int(row => rank(row, order)) }
+// Whether `row` has to be listed before `other`.
+spec fn precedes(row: Row, other: Row, order: Order) -> Bool {
+  match (row.hit.entry.summary.date, other.hit.entry.summary.date, order) {
+    (none, _, _) => false
+    (some(_), none, _) => true
+    (some(own), some(theirs), :newest) => own.seconds() > theirs.seconds()
+    (some(own), some(theirs), :oldest) => own.seconds() < theirs.seconds()
+  }
+}
+
+pub fn sort(edit rows: List<Row>, order: Order) {
+  claim is_permutation(rows, old rows)
+  claim every j in 0..rows.size, i in 0..j { not precedes(rows[j], rows[i], order) }
+  claim keeps_ties(rows, old rows, (row, other) => precedes(row, other, order))
+
+  rows.sort_by_int(row => rank(row, order))
+}
 
 fn rank(row: Row, order: Order) -> Int {
   moment = row.hit.entry.summary.date else return Int.max_value()
@@ -33,8 +48,19 @@ pub Limit is FromText {
   }
 }
 
+spec fn first_lines(rows: [Row], limit: Limit?) -> [Row] {
+  if limit is some(most) and most.lines < rows.size { rows[..most.lines] } else { rows }
+}
+
 // Returns the rows to print, if the unlimited answer has `earlier` lines before these.
 pub fn within_limit(rows: [Row], earlier: Size, limit: Limit?) -> [Row] {
+  // Printing these after what the limit let through before gives the first lines of them all.
+  claim every before: List<Row> {
+    if before.size == earlier {
+      first_lines(before, limit) + result == first_lines(before + rows, limit)
+    }
+  }
+
   lines = limit?.lines else return rows
   rows.first_items(max(lines - earlier, 0))
 }

@@ -27,7 +27,7 @@ pub spec fn Query.matches(self, index: Postings, message: Int, day: Date?) -> Bo
 // Returns the numbers of the messages that match. `index` only needs the query's own terms. `days`
 // has each message's day, and is only needed if the query has a date.
 pub fn Query.find(self, index: Postings, days: [Date?]) -> Set<Int> {
-  proved require not @has_date() or days.size == index.message_starts.size
+  proved require not @names_date() or days.size == index.message_starts.size
   claim every message: Int, day: Date? {
     if not 0 <= message < days.size or days[message] == day {
       result.has(message) == @matches(index, message, day)
@@ -48,6 +48,10 @@ pub fn Query.find(self, index: Postings, days: [Date?]) -> Set<Int> {
 }
 
 fn messages_on(wanted: Days, days: [Date?]) -> Set<Int> {
+  claim every message: Int {
+    result.has(message) == (0 <= message < days.size and wanted.has(days[message]))
+  }
+
   var messages = Set<Int>()
   for message, day in days {
     if wanted.has(day) { messages.add(message) }
@@ -56,7 +60,18 @@ fn messages_on(wanted: Days, days: [Date?]) -> Set<Int> {
   messages
 }
 
+pub spec fn Query.names_date(self) -> Bool {
+  match self {
+    :everything | :phrase(_) => false
+    :dated(_) => true
+    :both(left, right) | :either(left, right) | :without(left, right) =>
+      left.names_date() or right.names_date()
+  }
+}
+
 pub fn Query.has_date(self) -> Bool {
+  claim result == @names_date()
+
   match self {
     :everything | :phrase(_) => false
     :dated(_) => true

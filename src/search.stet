@@ -94,10 +94,32 @@ fn find_in(
   }
 
   days: List<Date?> = if wanted.has_date() { read_days(layout, file, local) } else { [] }
-  messages = wanted.find(layout.read_postings(file, terms), days).keys().sorted()
+  matching = wanted.find(layout.read_postings(file, terms), days)
+  prove every whole: Segment {
+    if layout.reads_as(whole) {
+      every message, entry in whole.entries {
+        matching.has(message)
+          == wanted.matches(whole.postings, message, day_of(entry.summary.date, local))
+      }
+    }
+  }
+
+  messages = matching.keys().sorted()
+  prove every j in 0..messages.size, i in 0..j { messages[i] < messages[j] }
+  prove every message: Int { matching.has(message) == messages.has(message) }
+  entries = layout.read_entries(file, messages)
+  spec saved = entries
   var hits = List<Hit>()
-  for i, entry in take layout.read_entries(file, messages) {
+  for i, entry in take entries {
+    invariant hits.size == i and every j in 0..i {
+      hits[j].number == first_number + messages[j] and hits[j].entry == saved[j]
+    }
+
     hits.push(Hit { number: first_number + messages[i], entry })
+  }
+
+  prove every message: Int {
+    matching.has(message) == any hit in hits { hit.number == first_number + message }
   }
 
   hits
@@ -105,6 +127,13 @@ fn find_in(
 
 // The index holds instants and not days, so that it serves in any zone.
 fn read_days(layout: Layout, file: io.File, local: Zone) -> List<Date?> {
+  claim if succeeds { result.size == layout.message_count }
+  claim every whole: Segment {
+    if succeeds and layout.reads_as(whole) {
+      every message, entry in whole.entries { result[message] == day_of(entry.summary.date, local) }
+    }
+  }
+
   entries = layout.read_entries(file, List.filled_by(layout.message_count, message => message))
   entries.map(entry => day_of(entry.summary.date, local))
 }
