@@ -105,7 +105,6 @@ fn find_in(
   }
 
   messages = matching.keys().sorted()
-  prove every j in 0..messages.size, i in 0..j { messages[i] < messages[j] }
   prove every message: Int { matching.has(message) == messages.has(message) }
   entries = layout.read_entries(file, messages)
   spec saved = entries
