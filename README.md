@@ -47,6 +47,9 @@ no warning. And `From root` is always text, so mail after it is part of the mess
 | `red not fox`, `not fox` | one word but not the other, or all that lack a word |
 | `"red fox"`, `ann@a.org` | those words one after another, in one field |
 | `subject:fox`, `to:(ann or bob)` | a match in `subject`, `from`, `sender`, `reply-to`, `to`, `cc`, `bcc` or `body` |
+| `date:2024`, `date:2024-03`, `date:2024-03-05` | a date in that year, month or day |
+| `date:2019-06..2021`, `date:2022..`, `date:..2019` | a date in that range, including both ends |
+| `date:none` | no date, which shows as `-` |
 
 `not` binds tightest, then `and`, then `or`, and parentheses group. Case and punctuation are ignored.
 To search for the word and, or or not, put it in quotes.
@@ -56,6 +59,23 @@ Curly quotes work too: each of `“`, `”` and `„` opens a phrase, which ends
 
 There are no wildcards, so an unquoted word with `*` straight after a letter or digit is refused. So
 is one that begins with `!` or `-`: write `not`. In quotes, these marks are punctuation.
+
+A message's day is the one that its result line shows, in your time zone, and another zone needs no
+new index. A `date:` value is refused if it has any other form, isn't in the calendar, or ends before
+it begins. `2024` with no field is just a word.
+
+## Order and counts
+Results come mailbox after mailbox, by number. `search` has three options:
+
+| Write | To print |
+|-|-|
+| `--sort newest`, `--sort oldest` | one list for all the mailboxes, by date to the second. Undated mail comes last, and ties keep the usual order |
+| `--limit N` | only the first N lines of the whole answer, sorted or not |
+| `--count year`, `month` or `day` | each period that has a match, a tab and its number of matches, from the oldest to `none` |
+
+`--count` can't go with the other two. Every mailbox is checked and indexed even once the limit is
+reached. One that fails is reported and left out, and the exit code is 2. With `--sort` or `--count`,
+each is checked again after the last has been searched, and fails if its indexed mail was rewritten.
 
 ## Limits
 - A message's number is only good until the mailbox is rewritten. `show` refuses it if `show` itself
@@ -76,7 +96,12 @@ is one that begins with `!` or `-`: write `not`. In quotes, these marks are punc
 On four cores, a generated mailbox of 4.5 GB and 525,000 messages, mostly text, took 33 s and 420 MB
 of memory to index, and its index took 1 GB. A search took about 2 s with the file in the disk
 cache. Most of that is the fingerprint, which reads the whole mailbox each time, since an edit can
-keep its size and time. It's read twice if it's written to during the command or in the 3 s before.
+keep its size and time. It's read twice if it's written to during the command or in the 3 s before,
+and with `--sort` or `--count` up to three times.
+
+A query with a date reads every message's date from the index. `--sort` and `--count` hold all the
+matches in memory, even with `--limit`. On five million tiny messages, `date:2024` took 2 s, counting
+them all took 2 s, and sorting and printing them all took 4.5 s and 700 MB.
 
 ## What's proved, and what's tested
 The proofs say that an answer is right if there is one. That a command succeeds when it should is
@@ -87,6 +112,15 @@ only tested. Proved, with where each proof stops:
   them to the index are only tested.
 - **Operators.** `and`, `or` and `not` give exactly the intersection, union and difference. Turning
   what you type into a query is only tested.
+- **Dates.** A range of days finds exactly the messages whose day is within it, including both ends,
+  and only `none` finds undated mail. Reading the range that you type, and that a message's day is the
+  one on its result line, are only tested.
+- **Order and limits.** Sorting keeps each result once, in order of its second, with undated mail last
+  and ties as they were. A limit lets through exactly the first lines, if it's told how many came
+  before. That the command passes in the right results and that number is only tested.
+- **Counts.** Each count is the number of the matches' days that a search for its period finds. Every
+  match is in exactly one period, and they run from the oldest to `none`. Passing in the matches' days,
+  and that a period is printed as `date:` takes it, are only tested.
 - **Results.** A search asks each segment of the index for every word that could change its answer.
   It lists just the messages that match, once each and in order, with their own numbers and saved
   details. `show` reads the bytes at the offset that's saved for that number. These proofs suppose
@@ -119,6 +153,9 @@ Only tested:
 - Each offset is where its separator line begins, including past 4 GiB (`slow/large.py`).
 - An extended index finds what a new one does, even if the mailbox was cut off at any byte.
 - A phrase means the same in curly quotes as in straight ones, and which queries are refused.
+- Days where the clocks change at midnight. `test/dates.py` compares dates, order, limits and counts
+  with Python's, in several zones.
+- A mailbox that's rewritten while a later one is searched is left out of a sorted or counted answer.
 - Decoding, splitting into words, and saving and reading the index. `src/search.tests` compares whole
   searches with reading each message, and `test/reference.py` does so on mail that Python's libraries
   wrote. One test fails if a sample's saved bytes change without a new format number.
