@@ -1,7 +1,12 @@
 # Notes
 
 ## Open questions
-None.
+1. Should `--save` replace a FILE that's one of the mailboxes being searched? The ticket replaces any
+   FILE, but rule 7 says that a mailbox is never written to, so that's refused. A mailbox that the
+   command doesn't name can't be told from an earlier result, and is replaced.
+2. Should `--save` mend a separator that only counts because it's its mailbox's first, with no time
+   with seconds and no header after it? For now it's saved byte for byte, so unless it's first in
+   FILE too, a search of FILE takes its message for the end of the one before.
 
 ## Rules that must always hold
 1. A phrase finds a message only if its words stand one after another, in one field of that message.
@@ -20,6 +25,10 @@ None.
 10. Sorting never loses or repeats a line, and a limit gives exactly the first lines of the unlimited
     answer.
 11. Each count is the number of lines that the same search lists when it's narrowed to that period.
+12. A saved file holds exactly the messages that were listed, in that order, byte for byte but for
+    the line feeds that end each with an empty line.
+13. A search that fails or is killed never leaves the saved file half written. It's only made or
+    replaced when the exit code is 0.
 
 ## Other rules
 - The index's last offset is the mailbox's size when it was indexed, so an edit to the last message
@@ -33,7 +42,8 @@ None.
 - A command fails, and says to try again, if the indexed bytes have changed by the time that it
   answers, even by the mailbox's being replaced or removed. The exception is a rewrite that moves
   neither its size nor its times. With `--sort` or `--count`, that goes for each mailbox once the
-  last has been searched, even one that had no match.
+  last has been searched, even one that had no match. With `--save`, it also goes for each mailbox
+  that a message was listed from, once all of them have been copied.
 - A word is a run of letters and digits, and is matched whole. Accents count, so `cafe` doesn't find
   `café`. Each character of Chinese, Japanese, Thai, Lao, Khmer and Burmese is a word, so a run of
   them in a query is a phrase. The Turkish İ and ı count as i.
@@ -58,3 +68,8 @@ None.
 - `MAILBOX.index` is skipped on a command line that also names `MAILBOX`, so `mail/*` works.
 - The index's folder is made for its owner alone, and runs on one mailbox take turns. If it's there
   already, its `manifest` and `*.segment` files are taken to be the index's, and may be replaced.
+- `--save` refuses a FILE that's one of the named mailboxes, by any name or link, before it searches.
+- A FILE that's replaced keeps its permissions. If it's a symbolic link, the file that it leads to is
+  saved. A folder, a pipe, a device or a read-only file can't be saved.
+- A message that ends in a line of just a carriage return, with no line feed, is saved with one.
+- If FILE has been replaced but its folder can't be synced, that's a warning and the exit code is 0.
