@@ -1,9 +1,12 @@
-// Keeps an index's files in the folder MAILBOX.index. No other module writes to the disk.
+// Keeps an index's files in the folder MAILBOX.index, and saves the file that `--save` names. No
+// other module writes to the disk.
 //
 // A segment's file is named for its contents, so saving one never disturbs the index that's there.
 // Saving the manifest then switches from the old index to the new one in a single step.
+import file_changes { Writer }
 import file_trees
 import io
+import system
 import xxh
 import ./manifest { Manifest, SavedSegment }
 import ./segment { Damaged }
@@ -11,6 +14,10 @@ import ./segment { Damaged }
 pub const folder_suffix: Literal = ".index"
 const manifest_name = "manifest"
 const segment_suffix = ".segment"
+
+// `save_mail` has the whole program make private files unless it gives a mode. The index's files
+// get the usual one, 666 less the umask, so that their folder alone decides who can read them.
+const usual_mode = 0o666
 
 // Other runs wait for as long as this is kept.
 pub type Store { folder: io.Folder, lock: io.Lock }
@@ -41,7 +48,7 @@ pub fn Store.read_manifest(self) -> Manifest? {
 pub fn Store.save_manifest(self, index: Manifest) {
   proved require index.adds_up()
 
-  @folder.save(manifest_name, index.encode())
+  @folder.save(manifest_name, index.encode(), mode: usual_mode)
 }
 
 fn segment_name(checksum: u64) -> Text { checksum.hex(16) + segment_suffix }
@@ -57,7 +64,7 @@ pub fn Store.save_segment(self, encoded: segment.Encoded, edit segments: List<Sa
   }
 
   checksum = xxh.xxh64(encoded.contents)
-  @folder.save(segment_name(checksum), encoded.contents)
+  @folder.save(segment_name(checksum), encoded.contents, mode: usual_mode)
   mail_bytes = encoded.end - encoded.start
   segments.push(SavedSegment { checksum, mail_bytes, layout: encoded.layout })
 }
@@ -85,5 +92,21 @@ pub fn Store.remove_leftovers(self, index: Manifest) {
   for name in @folder.list_names() {
     is_ours = name.ends_with(segment_suffix) or file_trees.is_unfinished(name)
     if is_ours and not in_use.has(name) { @folder.remove(name, durable: false) }
+  }
+}
+
+// Makes or replaces a file, with all that `fill` writes. If this fails, the file is as it was. A
+// new one is for its owner alone.
+pub fn save_mail<E>(path: Path, fill: fn(edit Writer) fails E | io.Error) {
+  system.private_file_modes()
+
+  // A durable save can fail after it has replaced the file, so its two syncs are made here.
+  file_changes.save_by_writer(path, durable: false, (edit out) => {
+    fill(edit out)
+    out.sync()
+  })
+
+  io.sync_parent(path) catch e {
+    io.print_error("mailindex: the mail was saved, but a power cut could undo that: {e.unquoted()}")
   }
 }
