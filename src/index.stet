@@ -46,8 +46,7 @@ pub fn with_index<T: Owned>(
 // Fails unless the mailbox still begins with the `indexed` bytes. It has to have been found to do
 // so after `stamp` was taken, because it isn't read if it still has that stamp.
 pub fn check_unchanged(path: Path, indexed: Fingerprint, stamp: Stamp?) {
-  // The mailbox is opened again since a rewrite may put a new file in its place.
-  current = io.open(path) catch io.Error { reason: :missing, .. } { fail Rewritten {} }
+  current = mailbox.reopen(path)
   if mailbox.stamp_of(current) != stamp or stamp is none {
     var prefix = Prefix.new()
     prefix.read_to(current, indexed.size)

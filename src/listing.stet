@@ -1,8 +1,19 @@
 // Decides which of a search's results are printed, and in what order.
+import cli
+import ./mailbox { Fingerprint, Stamp }
 import ./search { Hit }
 
+// A mailbox that was searched, and what it takes to tell whether its results still hold.
+pub data Origin {
+  place: Size,  // how many were searched before it, which tells two of the same name apart
+  file: cli.File,
+  name: Text,
+  indexed: Fingerprint,
+  stamp: Stamp?,
+}
+
 // One line of the answer.
-pub data Row { mailbox: Str, hit: read Hit }
+pub data Row { origin: read Origin, hit: read Hit }
 
 pub type Order = newest | oldest
 

@@ -30,6 +30,12 @@ pub fn open(path: Path) -> io.File {
   file
 }
 
+// Opens whichever file has the mailbox's name by now, since a rewrite may put a new one in its
+// place.
+pub fn reopen(path: Path) -> io.File {
+  io.open(path) catch io.Error { reason: :missing, .. } { fail Rewritten {} }
+}
+
 // Differs once a file has been written to. A program can put `modified` back, but not `changed`.
 pub data Stamp { size: Int, modified: system.FileTime, changed: system.FileTime }
 

@@ -7,16 +7,24 @@ import zone
 import ./dates
 import ./display
 import ./index
-import ./listing { Limit, Row }
+import ./listing { Limit, Origin, Row }
 import ./mail
-import ./mailbox { Fingerprint, Stamp, stamp_of, unpack }
+import ./mailbox { Rewritten, stamp_of, unpack }
 import ./query { Query }
+import ./saving { Outdated, Selection }
 import ./search
 import ./store
 import ./syntax
 
 // Files are only changed through these calls, so a mailbox is never opened for writing.
-claim never uses files except [files.read, store.open, io.Folder.save, io.Folder.remove]
+claim never uses files except [
+  files.read,
+  store.open,
+  io.Folder.save,
+  io.Folder.remove,
+  store.save_mail,
+  store.Draft.add,
+]
 
 // Results are only printed by the call that reports a failure, so the exit code can reflect it.
 claim never uses Stdout except [io.write_stdout, cli.read, cli.report]
@@ -41,14 +49,22 @@ data Search {
   sort: listing.Order?,  // give one list across all the mailboxes, by date
   limit: Limit?,         // print only the first N lines
   count: dates.Unit?,    // in place of results, print the number of matches in each period
-} where count is none or (sort is none and limit is none), "--count can't go with --sort or --limit"
+  save: cli.File?,       // also save the listed messages in FILE, as an mbox
+}
+  where count is none or (sort is none and limit is none),
+    "--count can't go with --sort or --limit",
+    count is none or save is none, "--count can't go with --save"
 
 data Show {
   raw: Bool,  // print its exact bytes, from the separator line on
 }
 
 Command is cli.Cli
-Search is cli.Cli { sort as "--sort", limit as "--limit N", count as "--count" }
+
+Search is cli.Cli {
+  sort as "--sort", limit as "--limit N", count as "--count", save as "--save FILE"
+}
+
 Show is cli.Cli
 
 type Mailboxes = List<cli.File> where it.size > 0
@@ -105,27 +121,24 @@ fn index_mailbox(mailbox: cli.File) {
   io.write_stdout("{name_of(mailbox)}: {done}\n")
 }
 
-// What a search found in one mailbox, and what it takes to tell whether that still holds.
-data Found {
-  mailbox: cli.File,
-  name: Text,
-  hits: List<search.Hit>,
-  indexed: Fingerprint,
-  stamp: Stamp?,
+// What a search found in one mailbox.
+data Found { origin: Origin, hits: List<search.Hit> }
+
+fn Found.check(self) {
+  index.check_unchanged(@origin.file.path(), @origin.indexed, @origin.stamp)
 }
 
-fn Found.check(self) { index.check_unchanged(@mailbox.path(), @indexed, @stamp) }
+fn Found.rows(self) -> List<Row> { @hits.map(hit => Row { origin: @origin, hit }) }
 
-fn Found.rows(self) -> List<Row> { @hits.map(hit => Row { mailbox: @name, hit }) }
-
-fn search_mailbox(mailbox: cli.File, wanted: Query, local: zone.Zone) -> Found {
+fn search_mailbox(mailbox: cli.File, place: Size, wanted: Query, local: zone.Zone) -> Found {
   name = name_of(mailbox)
   (update, found) = index.with_index(mailbox.path(), use: (fresh, folder, file) => {
     hits = search.find(wanted, local, fresh.manifest, folder)
 
     // This is taken before `with_index` makes its last check, which vouches for it.
     stamp = stamp_of(file)
-    (fresh.update, Found { mailbox, name, hits, indexed: fresh.manifest.fingerprint, stamp })
+    origin = Origin { place, file: mailbox, name, indexed: fresh.manifest.fingerprint, stamp }
+    (fresh.update, Found { origin, hits })
   })
 
   report_update(name, update)
@@ -135,15 +148,60 @@ fn search_mailbox(mailbox: cli.File, wanted: Query, local: zone.Zone) -> Found {
 fn search_mailboxes(text: Str, mailboxes: Mailboxes, options: Search) -> u8 {
   wanted = syntax.parse(text) catch e { return report("can't read the query: {e.reason}") }
   local = zone.local(system.time_zone()) catch e { return report("{e}") }
+  var listed: Selection? = none
+  if options.save is some(target) {
+    // A name that can't be looked up is reported later, when it's searched or saved.
+    if is_one_of(target, mailboxes) catch _ { false } { return refuse_mailbox(target) }
+    listed = Selection.new(target)
+  }
+
+  var exit_code = print_answer(mailboxes, wanted, local, options, edit listed)
+  if listed is some(selection) {
+    if exit_code == 0 {
+      exit_code = save(selection, mailboxes) catch e { report(e.unquoted()) }
+    }
+
+    if exit_code == exit_trouble {
+      _ = report("nothing was saved in {name_of(selection.target)}")
+    }
+  }
+
+  exit_code
+}
+
+fn is_one_of(target: cli.File, mailboxes: Mailboxes) -> Bool {
+  mailboxes.any(mailbox => io.is_same_file(target.path(), mailbox.path()))
+}
+
+fn refuse_mailbox(target: cli.File) -> u8 {
+  report("{name_of(target)}: it's one of the mailboxes, so mail can't be saved in it")
+}
+
+// Returns the exit code.
+fn save(listed: Selection, mailboxes: Mailboxes) -> u8 {
+  // This is asked again, since a mailbox may have been made or moved during the search.
+  if is_one_of(listed.target, mailboxes) { return refuse_mailbox(listed.target) }
+  listed.save() catch Outdated(e) { return report("{e.mailbox}: {Rewritten {}}") }
+  0
+}
+
+// Adds the messages that it lists to `listed`, unless that's none. Returns the exit code.
+fn print_answer(
+  mailboxes: Mailboxes,
+  wanted: Query,
+  local: zone.Zone,
+  options: Search,
+  edit listed: Selection?,
+) -> u8 {
   (exit_code, match_count) = if options.count is some(unit) {
     answer_at_end(mailboxes, wanted, local, (edit rows) => print_counts(rows, unit, local))
   } else if options.sort is some(order) {
     answer_at_end(mailboxes, wanted, local, (edit rows) => {
       listing.sort(edit rows, order)
-      print_rows(listing.within_limit(rows, 0, options.limit), local)
+      print_rows(listing.within_limit(rows, 0, options.limit), local, edit listed)
     })
   } else {
-    list_in_turn(mailboxes, wanted, local, options.limit)
+    list_in_turn(mailboxes, wanted, local, options.limit, edit listed)
   }
 
   if exit_code == 0 and match_count == 0 { exit_no_match } else { exit_code }
@@ -156,11 +214,13 @@ fn list_in_turn(
   wanted: Query,
   local: zone.Zone,
   limit: Limit?,
+  edit listed: Selection?,
 ) -> (u8, Size) {
-  var match_count: Size = 0
+  var match_count: Size = 0, place: Size = 0
   exit_code = for_each_mailbox(mailboxes, mailbox => {
-    found = search_mailbox(mailbox, wanted, local)
-    print_rows(listing.within_limit(found.rows(), match_count, limit), local)
+    found = search_mailbox(mailbox, place, wanted, local)
+    place += 1
+    print_rows(listing.within_limit(found.rows(), match_count, limit), local, edit listed)
     match_count += found.hits.size
   })
 
@@ -177,13 +237,13 @@ fn answer_at_end(
 ) -> (u8, Size) {
   var searched = List<Found>()
   var exit_code = for_each_mailbox(mailboxes, mailbox => {
-    searched.push(search_mailbox(mailbox, wanted, local))
+    searched.push(search_mailbox(mailbox, searched.size, wanted, local))
   })
 
   // One may have been rewritten while a later one was being searched.
   var rows = List<Row>()
   for found in searched {
-    code = attempt(found.mailbox, () => found.check())
+    code = attempt(found.origin.file, () => found.check())
     if code == 0 { rows.append(found.rows()) } else { exit_code = code }
   }
 
@@ -191,9 +251,12 @@ fn answer_at_end(
   (exit_code, rows.size)
 }
 
-fn print_rows(rows: [Row], local: zone.Zone) {
+fn print_rows(rows: [Row], local: zone.Zone, edit listed: Selection?) {
+  if edit listed is some(selection) { selection.add(rows) }
   for run in rows.chunks(results_per_write) {
-    io.write_stdout(run.map(row => "{display.result_line(row.mailbox, row.hit, local)}\n").join(""))
+    io.write_stdout(
+      run.map(row => "{display.result_line(row.origin.name, row.hit, local)}\n").join("")
+    )
   }
 }
 

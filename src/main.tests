@@ -561,6 +561,8 @@ test "a bad option is refused before any index is touched" with scenarios {
     "--count=",
     "--count year --limit 1",
     "--count day --sort newest",
+    "--count year --save found",
+    "--save=",
   )
   with_tool(() => {
     result = run_command("search {options} fox inbox")
@@ -692,5 +694,109 @@ test "a count is in plain digits" with scenarios {
   with_tool(() => {
     write_file("box", "From a@b Tue Mar  5 10:00:00 2024\n\n".repeat(1000))
     expect run_command("search --count year date:2024 box").stdout == "2024\t1000\n"
+  })
+}
+
+// ## Saving
+
+fn note(sender: Str, date: Str, subject: Str, body: Str) -> Text {
+  "From {sender} {date}\nFrom: {sender}\nSubject: {subject}\n\n{body}"
+}
+
+const red_fox = note("ann@a.org", "Tue Mar  5 10:00:00 2024", "Lunch", "Try the Red Fox?\n\n")
+const at_four = note("bob@a.org", "Wed Mar  6 09:00:00 2024", "Tea", "At four.\n\n")
+
+const hens =
+  note("cy@a.org", "Fri Mar  8 12:30:00 2024", "Hens", "A fox got in.\n>From the wood, I think.")
+
+const photo = note("dee@a.org", "Thu Mar  7 08:15:00 2024", "Photo", "The fox again.\n\n")
+const earlier = note("eve@a.org", "Mon Jan  2 07:00:00 2023", "Invoice", "Please pay.\n\n")
+
+const red_fox_columns = "2024-03-05 10:00\tann@a.org\tLunch\n"
+const hens_columns = "2024-03-08 12:30\tcy@a.org\tHens\n"
+const photo_columns = "2024-03-07 08:15\tdee@a.org\tPhoto\n"
+
+const mail_in_a = red_fox + at_four + hens
+const fox_lines = "a\t1\t{red_fox_columns}a\t3\t{hens_columns}b\t1\t{photo_columns}"
+const fox_mail = red_fox + hens + "\n\n" + photo
+const nothing_saved = "mailindex: nothing was saved in found\n"
+
+fn with_a_and_b(scene: fn()) {
+  scenarios.run(main, autostart: false, files: [("a", mail_in_a), ("b", photo)], () => {
+    _ = run_command("index a b")
+    scene()
+  })
+}
+
+// This includes an index of the saved file, and any unfinished copy of it.
+fn files_named_found() -> List<Text> {
+  scenarios.main_host().edit_disk(disk => disk.files.keys()).filter(name => name.contains("found"))
+}
+
+test "a search saves the messages that it lists, as a mailbox" with scenarios {
+  with_a_and_b(() => {
+    expect run_command("search --save found fox a b") == printed(fox_lines)
+    expect read_file("found") == fox_mail and files_named_found().size == 1
+    expect run_command("search 'not zebra' found").stdout
+      == "found\t1\t{red_fox_columns}found\t2\t{hens_columns}found\t3\t{photo_columns}"
+    expect run_command("show --raw found 2") == printed(hens + "\n\n")
+  })
+}
+
+test "saving follows the order and the limit, and replaces what was saved before" with scenarios {
+  with_a_and_b(() => {
+    write_file("found", earlier)
+    _ = run_command("index found")
+    expect run_command("search --sort newest --limit 2 --save found fox a b")
+      == printed("a\t3\t{hens_columns}b\t1\t{photo_columns}")
+    expect run_command("search 'not zebra' found").stdout
+      == "found\t1\t{hens_columns}found\t2\t{photo_columns}"
+
+    for (arguments, saved) in [
+      ("--sort oldest fox a b", red_fox + photo + hens + "\n\n"),
+      ("--limit 2 fox b a", photo + red_fox),
+      ("fox b b", photo + photo),
+    ] {
+      expect run_command("search --save found {arguments}") == run_command("search {arguments}")
+      expect read_file("found") == saved
+    }
+  })
+}
+
+test "with no match, or if a mailbox fails, nothing is saved" with scenarios {
+  before: Text? = each(earlier, none)
+  options = each("", "--sort newest", "--limit 1")
+  with_a_and_b(() => {
+    if before is some(text) { write_file("found", text) }
+    expect run_command("search {options} --save found zebra a b") == CommandResult { exit_code: 1 }
+    expect run_command("search {options} --save found fox {each("gone b", "b gone")}")
+      == CommandResult {
+        exit_code: 2,
+        stdout: "b\t1\t{photo_columns}",
+        stderr: "mailindex: gone: no such file or folder\n{nothing_saved}",
+      }
+
+    expect read_file("found") == before
+  })
+}
+
+test "a file that can't be saved is named" with scenarios {
+  (target, reason) = each(("gone/found", "no such file or folder"), ("a.index", "it's a folder"))
+  with_a_and_b(() => {
+    expect run_command("search --save {target} fox a b") == CommandResult {
+      exit_code: 2,
+      stdout: fox_lines,
+      stderr: "mailindex: {target}: {reason}\nmailindex: nothing was saved in {target}\n",
+    }
+  })
+}
+
+test "mail is never saved over a mailbox that's being searched" with scenarios {
+  target = each("a", "./a", "b.index/../a")
+  query = each("fox", "photo", "zebra")
+  with_a_and_b(() => {
+    expect run_command("search --save {target} {query} b a")
+      == refused("{target}: it's one of the mailboxes, so mail can't be saved in it")
+    expect read_file("a") == mail_in_a
   })
 }

@@ -95,14 +95,21 @@ pub fn Store.remove_leftovers(self, index: Manifest) {
   }
 }
 
+// Mail that's being saved, which nobody sees until it's complete.
+pub type Draft { writer: Writer }
+
+pub fn Draft.add(edit self, bytes: [u8]) { @writer.add(bytes) }
+
 // Makes or replaces a file, with all that `fill` writes. If this fails, the file is as it was. A
 // new one is for its owner alone.
-pub fn save_mail<E>(path: Path, fill: fn(edit Writer) fails E | io.Error) {
+pub fn save_mail<E>(path: Path, fill: fn(edit Draft) fails E | io.Error) {
   system.private_file_modes()
 
   // A durable save can fail after it has replaced the file, so its two syncs are made here.
   file_changes.save_by_writer(path, durable: false, (edit out) => {
-    fill(edit out)
+    var draft = Draft { writer: out.take() }
+    fill(edit draft)
+    out = take draft.writer
     out.sync()
   })
 
