@@ -800,3 +800,144 @@ test "mail is never saved over a mailbox that's being searched" with scenarios {
     expect read_file("a") == mail_in_a
   })
 }
+
+test "nothing is saved once the pipe is closed" with scenarios {
+  options = each("", "--sort newest")
+  with_a_and_b(() => {
+    write_file("found", earlier)
+    search = scenarios.start_command("search {options} --save found fox a b")
+    search.close_output()
+    expect search.wait_for_exit(1m) == 141 and search.stderr() == ""
+    expect read_file("found") == earlier
+  })
+}
+
+// This check can't try a failing disk, since it would have a failed sync of the folder give exit 2
+// with the file already replaced. The next test does that.
+test "a kill or a power loss never leaves mail half saved" with scenarios {
+  is_there = each(true, false)
+  with_a_and_b(() => {
+    if is_there { write_file("found", earlier) }
+    check_all_or_nothing("search --save found fox a b", except: [:error])
+  })
+}
+
+test "whichever call to the disk fails, the exit code says whether mail was saved" with scenarios {
+  with_a_and_b(() => {
+    var warnings = 0
+    for call in 0..1000 {
+      write_file("found", earlier)
+      scenarios.main_host().edit_disk(disk => { disk.failing_calls = [call] })
+      result = run_command("search --save found fox a b")
+      unused = scenarios.main_host().edit_disk(disk => replace(edit disk.failing_calls, []))
+      saved = if result.exit_code == 0 { fox_mail } else { earlier }
+      expect read_file("found") == saved
+      if result.exit_code == 0 {
+        expect result.stdout == fox_lines
+      } else {
+        expect result.exit_code == 2
+        expect result.stdout == "" or result.stderr.ends_with(nothing_saved)
+      }
+
+      is_warned = result.stderr.contains("a power cut could undo that")
+      if is_warned { warnings += 1 }
+      scenarios.power_loss()
+      expect read_file("found") == saved or (is_warned and read_file("found") == earlier)
+      if not unused.is_empty() { break }
+      expect call < 999
+    }
+
+    expect warnings > 0
+  })
+}
+
+test "a full disk leaves the file as it was, and no part of the new one" with scenarios {
+  room = each(0, 1, fox_mail.size - 1)
+  with_a_and_b(() => {
+    write_file("found", earlier)
+    scenarios.main_host().edit_disk(disk => { disk.free_bytes = room })
+    expect run_command("search --save found fox a b") == CommandResult {
+      exit_code: 2,
+      stdout: fox_lines,
+      stderr: "mailindex: found: the disk is full\n{nothing_saved}",
+    }
+
+    expect read_file("found") == earlier and files_named_found().size == 1
+  })
+}
+
+test "two searches that save in one file leave all the mail of one of them" with scenarios {
+  with_a_and_b(() => {
+    check_concurrent("search --save found fox a b", "search --save found 'not hens' b a")
+  })
+}
+
+// Runs `search` once for each of its file operations, calls `change` just before that one, and
+// passes the result to `check`. Each run begins with the usual a, and with earlier mail in found.
+fn save_while_a_changes(
+  search: Str,
+  age: Duration,
+  change: concurrent fn(),
+  check: fn(CommandResult),
+) {
+  for operation in 1..1000 {
+    write_file("a", mail_in_a)
+    write_file("found", earlier)
+    _ = run_command("index a")
+    _ = tasks.sleep(age)
+    (result, changed) =
+      sim.pause_at_file_operation(operation, 1m, () => run_command(search), _ => change())
+    if changed is none { return }
+    check(result)
+  }
+
+  panic("the search ends")
+}
+
+test "if a mailbox is rewritten at any point, what's saved is what was listed, or nothing"
+    with scenarios {
+  age = each(0s, 1m)  // An older mailbox's times are trusted, and a newer one's aren't.
+
+  // In the first, the messages keep their offsets, so only the fingerprint can tell.
+  after: Text = each(mail_in_a.replace("Hens", "Pigs"), red_fox)
+  with_a_and_b(() => {
+    try_again = "mailindex: a: the mailbox was rewritten while it was being read, so try again\n"
+    var is_caught_after_listing = false
+    save_while_a_changes(
+      "search --save found fox a b",
+      age,
+      () => write_file("a", after),
+      result => {
+        if result.exit_code != 0 {
+          expect result.exit_code == 2 and result.stderr == try_again + nothing_saved
+          expect read_file("found") == earlier and files_named_found().size == 1
+          if result.stdout == fox_lines { is_caught_after_listing = true }
+        } else if result.stdout == fox_lines {
+          expect read_file("found") == fox_mail
+        } else if result.stdout == fox_lines.replace("Hens", "Pigs") {
+          expect read_file("found") == fox_mail.replace("Hens", "Pigs")
+        } else {
+          expect result.stdout == "a\t1\t{red_fox_columns}b\t1\t{photo_columns}"
+          expect read_file("found") == red_fox + photo
+        }
+      },
+    )
+
+    expect is_caught_after_listing
+  })
+}
+
+test "mail that's delivered at any point doesn't stop a save" with scenarios {
+  with_a_and_b(() => {
+    deliver = mail_in_a + "\n\n" + at_four
+    save_while_a_changes(
+      "search --save found fox a b",
+      1m,
+      () => write_file("a", deliver),
+      result => {
+        expect result.exit_code == 0 and result.stdout == fox_lines
+        expect read_file("found") == fox_mail
+      },
+    )
+  })
+}
