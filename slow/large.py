@@ -1,5 +1,5 @@
 #!/usr/bin/env python3
-"""Runs the built program, $PROGRAM, on very large and awkward mailboxes. It needs 6 GB of disk."""
+"""Runs the built program, $PROGRAM, on very large and awkward mailboxes. It needs 10 GB of disk."""
 import os
 import subprocess
 import tempfile
@@ -8,6 +8,19 @@ import time
 PROGRAM = os.path.abspath(os.environ["PROGRAM"])
 SEPARATOR = b"From a@b Tue Mar  5 10:00:00 2024\n"
 LAST = SEPARATOR + b"Subject: needle\n\nthe end\n"
+
+
+def check_saving(path, count):
+    """Saves all `count` messages. None ends in an empty line, so each gains a line feed."""
+    found = path + ".found"
+    start = time.monotonic()
+    output = subprocess.check_output([PROGRAM, "search", "--save", found, "not zebra", path])
+    print(f"  saving it all: {time.monotonic() - start:.1f} s")
+    assert output.count(b"\n") == count
+    assert os.path.getsize(found) == os.path.getsize(path) + count
+    with open(found, "rb") as saved:
+        saved.seek(-len(LAST) - 1, os.SEEK_END)
+        assert saved.read() == LAST + b"\n"
 
 
 def check(title, pieces, count, query="subject:needle"):
@@ -22,6 +35,7 @@ def check(title, pieces, count, query="subject:needle"):
         assert line.split(b"\t")[1] == b"%d" % (count + 1), line
         assert subprocess.check_output([PROGRAM, "show", "--raw", path, str(count + 1)]) == LAST
         print(f"{title}: {time.monotonic() - start:.1f} s")
+        check_saving(path, count + 1)
 
 
 prose = b" ".join(b"w%d" % (n * n % 997) for n in range(2000)) + b"\n"
@@ -47,12 +61,13 @@ def check_dates(count):
             (["date:2024"], 366 * 96),
             (["--sort", "newest", "not fox"], count),
             (["--sort", "oldest", "--limit", "10", "date:1970.."], 10),
+            (["--sort", "newest", "--save", path + ".found", "not fox"], count),
             (["--count", "day", "not fox"], -(-count // 96)),
         ]:
             start = time.monotonic()
             output = subprocess.check_output([PROGRAM, "search", *arguments, path], env={"TZ": "UTC"})
             assert output.count(b"\n") == line_count, arguments
-            print(f"{count:,} dated messages, {' '.join(arguments)}: {time.monotonic() - start:.1f} s")
+            print(f"{count:,} dated messages, {' '.join(arguments).replace(folder, '')}: {time.monotonic() - start:.1f} s")
 
 
 check_dates(5_000_000)
