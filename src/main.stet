@@ -26,6 +26,11 @@ claim never uses files except [
   store.Draft.add,
 ]
 
+// Mail is only saved once, after a whole answer with no trouble, and never over a mailbox.
+claim before store.save_mail(_, _) {
+  not store.save_mail called and last print_answer returned 0 and last is_one_of returned false
+}
+
 // Results are only printed by the call that reports a failure, so the exit code can reflect it.
 claim never uses Stdout except [io.write_stdout, cli.read, cli.report]
 

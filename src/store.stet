@@ -96,9 +96,14 @@ pub fn Store.remove_leftovers(self, index: Manifest) {
 }
 
 // Mail that's being saved, which nobody sees until it's complete.
-pub type Draft { writer: Writer }
+pub type Draft { writer: Writer, pub readonly bytes: ProofOnly<List<u8>> = proof_only([]) }
 
-pub fn Draft.add(edit self, bytes: [u8]) { @writer.add(bytes) }
+pub fn Draft.add(edit self, bytes: [u8]) {
+  claim if succeeds { @bytes == old @bytes + bytes }
+
+  @writer.add(bytes)
+  @bytes = proof_only(@bytes + bytes)
+}
 
 // Makes or replaces a file, with all that `fill` writes. If this fails, the file is as it was. A
 // new one is for its owner alone.
