@@ -65,7 +65,7 @@ new index. A `date:` value is refused if it has any other form, isn't in the cal
 it begins. `2024` with no field is just a word.
 
 ## Order and counts
-Results come mailbox after mailbox, by number. `search` has three options:
+Results come mailbox after mailbox, by number. These options of `search` change that:
 
 | Write | To print |
 |-|-|
@@ -77,6 +77,17 @@ Results come mailbox after mailbox, by number. `search` has three options:
 reached. One that fails is reported and left out, and the exit code is 2. With `--sort` or `--count`,
 each is checked again after the last has been searched, and fails if its indexed mail was rewritten.
 
+## Saving what's found
+`search --save FILE QUERY MAILBOXES...` prints the same lines, and also saves the messages that it
+lists in FILE, as an mbox, in the order listed. It works with `--sort` and `--limit`, but not with
+`--count`. Each message is saved as `show --raw` prints it, with one or two line feeds added if it
+doesn't end in an empty line. FILE gets no index until you search it.
+
+FILE is replaced if it's there, unless it's one of the mailboxes named, which is refused. A new one
+is for its owner alone. It's only made or replaced when the exit code is 0, and then all at once. So
+with no match, a closed pipe or any trouble, even in just one mailbox, it's left as it was. Each
+mailbox that a message came from is checked again after the copying, and fails if it was rewritten.
+
 ## Limits
 - A message's number is only good until the mailbox is rewritten. `show` refuses it if `show` itself
   finds the change. But if another command has rebuilt the index since your search, or the index is
@@ -85,6 +96,11 @@ each is checked again after the last has been searched, and fails if its indexed
   check, just before it answers. But a rewrite that moves neither the mailbox's size nor its times,
   as one through a memory map may, is only noticed by the next command, so one answer may mix old
   mail and new.
+- `--save` doesn't notice a rewrite that's made and then exactly undone while it's copying.
+- A save needs room for the new file beside the old. One that's killed, even by Ctrl-C, leaves a
+  hidden file there, whose name ends in `.saving~`. The next save of that FILE removes it.
+- A separator that only counts as its mailbox's first is saved as it is. So further on in FILE, it's
+  read as a line of the message before.
 - Mail that's marked as deleted is found until the mail program compacts it away.
 - Calendars, contact cards and rich text are indexed as they're written, so a word that a calendar
   folds across two lines is missed. So are words that only a style sheet or `<sup>` sets apart, and
@@ -102,6 +118,10 @@ and with `--sort` or `--count` up to three times.
 A query with a date reads every message's date from the index. `--sort` and `--count` hold all the
 matches in memory, even with `--limit`. On five million tiny messages, `date:2024` took 2 s, counting
 them all took 2 s, and sorting and printing them all took 4.5 s and 700 MB.
+
+`--save` copies mail in pieces, and holds just the place of each message. Saving 2.3 GB, with one
+message of 300 MB, took 2.4 s and no more memory than listing it. Saving five million tiny messages
+took 4 to 9 s. A mailbox that has just been written to is read once more, for the check.
 
 ## What's proved, and what's tested
 The proofs say that an answer is right if there is one. That a command succeeds when it should is
@@ -135,9 +155,15 @@ only tested. Proved, with where each proof stops:
   extended over bytes that had that hash as they were read. The proof ends with the index that's
   chosen, so that commands answer from that one is only tested. The hash is a 64-bit xxHash, which
   detects accidents but not a deliberate forgery.
-- **Files.** Apart from making and locking the index's folder, the program only changes files by
-  saving and removing them inside an open folder. Tidying up never removes a segment of the index
-  that it's told to keep. That the mailbox is left as it was is only tested.
+- **Saving.** If the mailboxes hold still, what's passed on to be saved is exactly the bytes at each
+  result's offsets, in order, each followed by the fewest line feeds that end it with an empty line.
+  A save only begins after an answer whose exit code is 0, and once FILE was found not to be a named
+  mailbox. It only goes through if each mailbox that it read passes its check after the copying. That
+  those results are the lines printed, each with its own mailbox, is only tested. So are that exit
+  code, those two checks themselves, and writing the file.
+- **Files.** Apart from making and locking the index's folder, and `--save`, the program only
+  changes files by saving and removing them inside an open folder. Tidying up never removes a
+  segment of the index that it's told to keep. That the mailbox is left as it was is only tested.
 
 Checked as the program runs:
 - Splitting a mailbox reads all of its input, each message ends after it begins, and the last one ends
@@ -156,6 +182,8 @@ Only tested:
 - Days where the clocks change at midnight. `test/dates.py` compares dates, order, limits and counts
   with Python's, in several zones.
 - A mailbox that's rewritten while a later one is searched is left out of a sorted or counted answer.
+- That a saved file is whole or as it was, after a kill, a power cut, a failing disk, a closed pipe or
+  a rewrite, and its permissions. `test/saving.py` compares its bytes with Python's.
 - Decoding, splitting into words, and saving and reading the index. `src/search.tests` compares whole
   searches with reading each message, and `test/reference.py` does so on mail that Python's libraries
   wrote. One test fails if a sample's saved bytes change without a new format number.
