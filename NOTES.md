@@ -70,6 +70,6 @@
   already, its `manifest` and `*.segment` files are taken to be the index's, and may be replaced.
 - `--save` refuses a FILE that's one of the named mailboxes, by any name or link, before it searches.
 - A FILE that's replaced keeps its permissions. If it's a symbolic link, the file that it leads to is
-  saved. A folder, a pipe, a device or a read-only file can't be saved.
+  saved. A folder, a pipe, a device or a file that I may not write can't be saved.
 - A message that ends in a line of just a carriage return, with no line feed, is saved with one.
 - If FILE has been replaced but its folder can't be synced, that's a warning and the exit code is 0.
