@@ -125,7 +125,8 @@ took 4 to 9 s. A mailbox that has just been written to is read once more, for th
 
 ## What's proved, and what's tested
 The proofs say that an answer is right if there is one. That a command succeeds when it should is
-only tested. Proved, with where each proof stops:
+only tested. A *segment* is a file of the index, which covers a run of messages. Here's what's proved,
+and where each proof stops:
 - **Phrases.** A phrase finds a message exactly if its words stand one after another in one header
   or text part of that field. No run crosses into the next header, part or message. The proof begins
   from the words that were found in each, so decoding mail, finding its words and passing all of
@@ -155,15 +156,17 @@ only tested. Proved, with where each proof stops:
   extended over bytes that had that hash as they were read. The proof ends with the index that's
   chosen, so that commands answer from that one is only tested. The hash is a 64-bit xxHash, which
   detects accidents but not a deliberate forgery.
-- **Saving.** If the mailboxes hold still, what's passed on to be saved is exactly the bytes at each
-  result's offsets, in order, each followed by the fewest line feeds that end it with an empty line.
-  A save only begins after an answer whose exit code is 0, and once FILE was found not to be a named
-  mailbox. It only goes through if each mailbox that it read passes its check after the copying. That
-  those results are the lines printed, each with its own mailbox, is only tested. So are that exit
-  code, those two checks themselves, and writing the file.
-- **Files.** Apart from making and locking the index's folder, and `--save`, the program only
-  changes files by saving and removing them inside an open folder. Tidying up never removes a
-  segment of the index that it's told to keep. That the mailbox is left as it was is only tested.
+- **Saving.** A saved file should hold just the listed messages. The copying is proved: if the
+  mailboxes hold still, it gives each message's exact bytes, in order, with the fewest line feeds that
+  end it in an empty line. That it's given the listed messages, and that FILE gets that copy once and
+  nothing else, are only tested.
+- **When to save.** A save only begins if the search's exit code is 0, and a check found that FILE
+  isn't a named mailbox. The copying only succeeds if each mailbox that it read passes a check
+  afterward. That the exit code and those checks are right, and that FILE is left as it was when the
+  copying fails, are only tested.
+- **Files.** Apart from `--save`, the program only makes and locks a folder for each index, and saves
+  and removes files in it. Tidying up never removes a segment that it's told to keep. That it's the
+  right folder, and that the mailbox is left as it was, are only tested.
 
 Checked as the program runs:
 - Splitting a mailbox reads all of its input, each message ends after it begins, and the last one ends
