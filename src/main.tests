@@ -763,6 +763,20 @@ test "saving follows the order and the limit, and replaces what was saved before
   })
 }
 
+fn already_there(name: Str) -> Text {
+  "mailindex: {name}: it's there already, and --replace would replace it\n"
+}
+
+test "forgetting FILE doesn't lose the first mailbox" with scenarios {
+  with_tool(() => {
+    write_file("mail/2023", earlier)
+    write_file("mail/2024", red_fox + at_four)
+    expect run_command("search fox --save mail/2023 mail/2024")
+      == CommandResult { exit_code: 2, stderr: already_there("mail/2023") }
+    expect read_file("mail/2023") == earlier
+  })
+}
+
 test "with no match, or if a mailbox fails, nothing is saved" with scenarios {
   before: Text? = each(earlier, none)
   options = each("", "--sort newest", "--limit 1")
