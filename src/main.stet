@@ -1,5 +1,6 @@
 // The command line, and what's printed.
 import cli
+import file_changes
 import io
 import printf
 import system
@@ -22,9 +23,19 @@ claim never uses files except [
   store.open,
   io.Folder.save,
   io.Folder.remove,
-  store.save_mail,
-  store.Draft.add,
+  file_changes.save_by_writer,
+  file_changes.Writer.add,
+  file_changes.Writer.sync,
+  io.sync_parent,
+  system.private_file_modes,
 ]
+
+// A save can only replace a file if the command line has --replace.
+claim before file_changes.save_by_writer(_, _, _) {
+  any cli.read<Command>(_, _, _, _, _) returned command {
+    command is :search(_, _, options) and options.replace
+  }
+}
 
 // Mail is only saved once, after a whole answer with no trouble, and never over a mailbox.
 claim before store.save_mail(_, _) {
@@ -55,10 +66,12 @@ data Search {
   limit: Limit?,         // print only the first N lines
   count: dates.Unit?,    // in place of results, print the number of matches in each period
   save: cli.File?,       // also save the listed messages in FILE, as an mbox
+  replace: Bool,         // let --save replace a FILE that's there already
 }
   where count is none or (sort is none and limit is none),
     "--count can't go with --sort or --limit",
-    count is none or save is none, "--count can't go with --save"
+    count is none or save is none, "--count can't go with --save",
+    save is not none or not replace, "--replace needs --save"
 
 data Show {
   raw: Bool,  // print its exact bytes, from the separator line on

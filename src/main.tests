@@ -563,6 +563,8 @@ test "a bad option is refused before any index is touched" with scenarios {
     "--count day --sort newest",
     "--count year --save found",
     "--save=",
+    "--replace",
+    "--replace=yes --save found",
   )
   with_tool(() => {
     result = run_command("search {options} fox inbox")
