@@ -1,12 +1,7 @@
 # Notes
 
 ## Open questions
-1. Should `--save` replace a FILE that's one of the mailboxes being searched? The ticket replaces any
-   FILE, but rule 7 says that a mailbox is never written to, so that's refused. A mailbox that the
-   command doesn't name can't be told from an earlier result, and is replaced.
-2. Should `--save` mend a separator that only counts because it's its mailbox's first, with no time
-   with seconds and no header after it? For now it's saved byte for byte, so unless it's first in
-   FILE too, a search of FILE takes its message for the end of the one before.
+None.
 
 ## Rules that must always hold
 1. A phrase finds a message only if its words stand one after another, in one field of that message.
@@ -18,7 +13,8 @@
 5. An index that was extended finds exactly what a newly built one would, wherever the mailbox was
    cut off, even just after a line that only the next one settles.
 6. A crash, a second run or a damaged index never gives a wrong answer.
-7. My mailbox is never written to.
+7. A mailbox that a command reads is never written to, and a save replaces no file unless I give
+   `--replace`.
 8. A phrase finds the same mail in curly quotes as in straight ones.
 9. A date or range finds exactly the messages whose result lines show a day within it, in any time
    zone, even where the clocks change at midnight.
@@ -69,6 +65,10 @@
 - The index's folder is made for its owner alone, and runs on one mailbox take turns. If it's there
   already, its `manifest` and `*.segment` files are taken to be the index's, and may be replaced.
 - `--save` refuses a FILE that's one of the named mailboxes, by any name or link, before it searches.
+  That refusal doesn't suggest `--replace`.
+- Without `--replace`, anything that has FILE's name is refused alike, even a folder or a link to
+  nothing. A file that appears during a search with no match is kept, and the exit code is still 1.
+- While a save without `--replace` is copying, another save of that FILE may be refused as busy.
 - A FILE that's replaced keeps its permissions. If it's a symbolic link, the file that it leads to is
   saved. A folder, a pipe, a device or a file that I may not write can't be saved.
 - A message that ends in a line of just a carriage return, with no line feed, is saved with one.

@@ -83,8 +83,11 @@ lists in FILE, as an mbox, in the order listed. It works with `--sort` and `--li
 `--count`. Each message is saved as `show --raw` prints it, with one or two line feeds added if it
 doesn't end in an empty line. FILE gets no index until you search it.
 
-FILE is replaced if it's there, unless it's one of the mailboxes named, which is refused. A new one
-is for its owner alone. It's only made or replaced when the exit code is 0, and then all at once. So
+If FILE is there already, even empty, it's refused before any index is touched, and one that appears
+during the search is kept too. To replace it, add `--replace`. One of the mailboxes named is refused
+even then.
+
+A new FILE is for its owner alone. It's only made or replaced when the exit code is 0, all at once. So
 with no match, a closed pipe or any trouble, even in just one mailbox, it's left as it was. Each
 mailbox that a message came from is checked again after the copying, and fails if it was rewritten.
 
@@ -99,6 +102,8 @@ mailbox that a message came from is checked again after the copying, and fails i
 - `--save` doesn't notice a rewrite that's made and then exactly undone while it's copying.
 - A save needs room for the new file beside the old. One that's killed, even by Ctrl-C, leaves a
   hidden file there, whose name ends in `.saving~`. The next save of that FILE removes it.
+- On a disk with neither hard links nor a rename that can refuse a name, such as some shared folders,
+  a file that appears in the instant before the mail is put in place can be replaced without `--replace`.
 - A separator that only counts as its mailbox's first is saved as it is. So further on in FILE, it's
   read as a line of the message before.
 - Mail that's marked as deleted is found until the mail program compacts it away.
@@ -164,6 +169,8 @@ and where each proof stops:
   isn't a named mailbox. The copying only succeeds if each mailbox that it read passes a check
   afterward. That the exit code and those checks are right, and that FILE is left as it was when the
   copying fails, are only tested.
+- **Replacing.** Unless the command line has `--replace`, a save only puts its file in place by a call
+  that refuses a name that's taken. That it's refused before the search is only tested.
 - **Files.** Apart from `--save`, the program only makes and locks a folder for each index, and saves
   and removes files in it. Tidying up never removes a segment that it's told to keep. That it's the
   right folder, and that the mailbox is left as it was, are only tested.

@@ -1,6 +1,7 @@
 // The command line, and what's printed.
 import cli
 import file_changes
+import file_details
 import io
 import printf
 import system
@@ -24,6 +25,10 @@ claim never uses files except [
   io.Folder.save,
   io.Folder.remove,
   file_changes.save_by_writer,
+  file_details.with_parent,
+  file_changes.with_uncommitted_file_in,
+  file_changes.write_from,
+  file_changes.PendingFile.commit_unsynced,
   file_changes.Writer.add,
   file_changes.Writer.sync,
   io.sync_parent,
@@ -37,8 +42,13 @@ claim before file_changes.save_by_writer(_, _, _) {
   }
 }
 
+// The other way to save never does, even if the file appears at the last moment.
+claim before file_changes.with_uncommitted_file_in(_, _, options, _) {
+  options.overwrite == :nothing
+}
+
 // Mail is only saved once, after a whole answer with no trouble, and never over a mailbox.
-claim before store.save_mail(_, _) {
+claim before store.save_mail(_, _, _) {
   not store.save_mail called and last print_answer returned 0 and last is_one_of returned false
 }
 
@@ -169,14 +179,17 @@ fn search_mailboxes(text: Str, mailboxes: Mailboxes, options: Search) -> u8 {
   var listed: Selection? = none
   if options.save is some(target) {
     // A name that can't be looked up is reported later, when it's searched or saved.
-    if is_one_of(target, mailboxes) catch _ { false } { return refuse_mailbox(target) }
+    is_mailbox = mailboxes.any(mailbox => is_one_of(target, [mailbox]) catch _ { false })
+    is_there = io.exists(target.path()) catch _ { false }
+    if is_mailbox { return refuse_mailbox(target) }
+    if is_there and not options.replace { return refuse_to_replace(target) }
     listed = Selection.new(target)
   }
 
   var exit_code = print_answer(mailboxes, wanted, local, options, edit listed)
   if listed is some(selection) {
     if exit_code == 0 {
-      exit_code = save(selection, mailboxes) catch e { report(e.unquoted()) }
+      exit_code = save(selection, mailboxes, options.replace) catch e { report(e.unquoted()) }
     }
 
     if exit_code == exit_trouble {
@@ -195,11 +208,22 @@ fn refuse_mailbox(target: cli.File) -> u8 {
   report("{name_of(target)}: it's one of the mailboxes, so mail can't be saved in it")
 }
 
+fn refuse_to_replace(target: cli.File) -> u8 {
+  report("{name_of(target)}: it's there already, and --replace would replace it")
+}
+
 // Returns the exit code.
-fn save(listed: Selection, mailboxes: Mailboxes) -> u8 {
+fn save(listed: Selection, mailboxes: Mailboxes, may_replace: Bool) -> u8 {
   // This is asked again, since a mailbox may have been made or moved during the search.
   if is_one_of(listed.target, mailboxes) { return refuse_mailbox(listed.target) }
-  listed.save() catch Outdated(e) { return report("{e.mailbox}: {Rewritten {}}") }
+  listed.save(may_replace) catch failure {
+    return match failure {
+      Outdated(e) => report("{e.mailbox}: {Rewritten {}}")
+      io.Error(e) if e.reason is :exists => refuse_to_replace(listed.target)
+      io.Error(e) => report(e.unquoted())
+    }
+  }
+
   0
 }
 

@@ -730,6 +730,26 @@ fn with_a_and_b(scene: fn()) {
   })
 }
 
+// A save makes its file in one way with --replace, and in another without.
+table Target | before: Str? | options: Str {
+  new        | none         | "--save found"
+  missing    | none         | "--save found --replace"
+  replaced   | earlier      | "--save found --replace"
+}
+
+fn Target.prepare(self) {
+  if @before is some(text) {
+    write_file("found", text)
+  } else if read_file("found") is not none {
+    scenarios.remove_file("found")
+  }
+}
+
+// Whether found is as it was prepared, with no unfinished copy beside it.
+fn Target.is_untouched(self) -> Bool {
+  read_file("found") == @before and files_named_found().size == if @before is none { 0 } else { 1 }
+}
+
 // This includes an index of the saved file, and any unfinished copy of it.
 fn files_named_found() -> List<Text> {
   scenarios.main_host().edit_disk(disk => disk.files.keys()).filter(name => name.contains("found"))
@@ -749,7 +769,7 @@ test "saving follows the order and the limit, and replaces what was saved before
   with_a_and_b(() => {
     write_file("found", earlier)
     _ = run_command("index found")
-    expect run_command("search --sort newest --limit 2 --save found fox a b")
+    expect run_command("search --sort newest --limit 2 --save found --replace fox a b")
       == printed("a\t3\t{hens_columns}b\t1\t{photo_columns}")
     expect run_command("search 'not zebra' found").stdout
       == "found\t1\t{hens_columns}found\t2\t{photo_columns}"
@@ -759,7 +779,8 @@ test "saving follows the order and the limit, and replaces what was saved before
       ("--limit 2 fox b a", photo + red_fox),
       ("fox b b", photo + photo),
     ] {
-      expect run_command("search --save found {arguments}") == run_command("search {arguments}")
+      expect run_command("search --save found --replace {arguments}")
+        == run_command("search {arguments}")
       expect read_file("found") == saved
     }
   })
@@ -779,27 +800,82 @@ test "forgetting FILE doesn't lose the first mailbox" with scenarios {
   })
 }
 
+test "a file that's there is refused before any index is touched, even if it's empty"
+    with scenarios {
+  before = each(earlier, "")
+  arguments =
+    each("fox inbox", "--sort newest --limit 2 fox inbox", "zebra inbox", "fox gone inbox")
+  with_tool(() => {
+    write_file("found", before)
+    expect run_command("search --save found {arguments}")
+      == CommandResult { exit_code: 2, stderr: already_there("found") }
+    expect read_file("found") == before and index_files().is_empty()
+    expect run_command("search --save found --replace soups inbox").stdout == invoice_line
+    expect read_file("found") == invoice
+  })
+}
+
+test "a file that appears at any point before the mail is in place is kept" with scenarios {
+  with_a_and_b(() => {
+    var late_refusals = 0
+    for operation in 1..1000 {
+      Target.new.prepare()
+      (result, appeared) = sim.pause_at_file_operation(
+        operation,
+        1m,
+        () => run_command("search --save found fox a b"),
+        _ => {
+          if read_file("found") is not none { return false }
+          write_file("found", earlier)
+          true
+        },
+      )
+
+      if appeared != true {
+        expect result == printed(fox_lines) and read_file("found") == fox_mail
+        break
+      }
+
+      expect read_file("found") == earlier and files_named_found().size == 1
+      is_late = result.stdout == fox_lines
+      if is_late { late_refusals += 1 }
+      expect result == CommandResult {
+        exit_code: 2,
+        stdout: if is_late { fox_lines } else { "" },
+        stderr: already_there("found") + if is_late { nothing_saved } else { "" },
+      }
+    }
+
+    expect late_refusals > 0 and read_file("found") == fox_mail
+  })
+}
+
 test "with no match, or if a mailbox fails, nothing is saved" with scenarios {
-  before: Text? = each(earlier, none)
+  target = each(Target.all)
   options = each("", "--sort newest", "--limit 1")
   with_a_and_b(() => {
-    if before is some(text) { write_file("found", text) }
-    expect run_command("search {options} --save found zebra a b") == CommandResult { exit_code: 1 }
-    expect run_command("search {options} --save found fox {each("gone b", "b gone")}")
+    target.prepare()
+    expect run_command("search {options} {target.options} zebra a b")
+      == CommandResult { exit_code: 1 }
+    expect run_command("search {options} {target.options} fox {each("gone b", "b gone")}")
       == CommandResult {
         exit_code: 2,
         stdout: "b\t1\t{photo_columns}",
         stderr: "mailindex: gone: no such file or folder\n{nothing_saved}",
       }
 
-    expect read_file("found") == before
+    expect target.is_untouched()
   })
 }
 
 test "a file that can't be saved is named" with scenarios {
-  (target, reason) = each(("gone/found", "no such file or folder"), ("a.index", "it's a folder"))
+  (target, option, reason) = each(
+    ("gone/found", "", "no such file or folder"),
+    ("gone/found", "--replace", "no such file or folder"),
+    ("a.index", "--replace", "it's a folder"),
+  )
   with_a_and_b(() => {
-    expect run_command("search --save {target} fox a b") == CommandResult {
+    expect run_command("search --save {target} {option} fox a b") == CommandResult {
       exit_code: 2,
       stdout: fox_lines,
       stderr: "mailindex: {target}: {reason}\nmailindex: nothing was saved in {target}\n",
@@ -810,43 +886,46 @@ test "a file that can't be saved is named" with scenarios {
 test "mail is never saved over a mailbox that's being searched" with scenarios {
   target = each("a", "./a", "b.index/../a")
   query = each("fox", "photo", "zebra")
+  option = each("", "--replace")
   with_a_and_b(() => {
-    expect run_command("search --save {target} {query} b a")
+    expect run_command("search --save {target} {option} {query} b a")
       == refused("{target}: it's one of the mailboxes, so mail can't be saved in it")
     expect read_file("a") == mail_in_a
   })
 }
 
 test "nothing is saved once the pipe is closed" with scenarios {
+  target = each(Target.all)
   options = each("", "--sort newest")
   with_a_and_b(() => {
-    write_file("found", earlier)
-    search = scenarios.start_command("search {options} --save found fox a b")
+    target.prepare()
+    search = scenarios.start_command("search {options} {target.options} fox a b")
     search.close_output()
     expect search.wait_for_exit(1m) == 141 and search.stderr() == ""
-    expect read_file("found") == earlier
+    expect target.is_untouched()
   })
 }
 
 // This check can't try a failing disk, since it would have a failed sync of the folder give exit 2
 // with the file already replaced. The next test does that.
 test "a kill or a power loss never leaves mail half saved" with scenarios {
-  is_there = each(true, false)
+  target = each(Target.all)
   with_a_and_b(() => {
-    if is_there { write_file("found", earlier) }
-    check_all_or_nothing("search --save found fox a b", except: [:error])
+    target.prepare()
+    check_all_or_nothing("search {target.options} fox a b", except: [:error])
   })
 }
 
 test "whichever call to the disk fails, the exit code says whether mail was saved" with scenarios {
+  target = each(Target.new, :replaced)
   with_a_and_b(() => {
     var warnings = 0
     for call in 0..1000 {
-      write_file("found", earlier)
+      target.prepare()
       scenarios.main_host().edit_disk(disk => { disk.failing_calls = [call] })
-      result = run_command("search --save found fox a b")
+      result = run_command("search {target.options} fox a b")
       unused = scenarios.main_host().edit_disk(disk => replace(edit disk.failing_calls, []))
-      saved = if result.exit_code == 0 { fox_mail } else { earlier }
+      saved: Str? = if result.exit_code == 0 { fox_mail } else { target.before }
       expect read_file("found") == saved
       if result.exit_code == 0 {
         expect result.stdout == fox_lines
@@ -858,7 +937,7 @@ test "whichever call to the disk fails, the exit code says whether mail was save
       is_warned = result.stderr.contains("a power cut could undo that")
       if is_warned { warnings += 1 }
       scenarios.power_loss()
-      expect read_file("found") == saved or (is_warned and read_file("found") == earlier)
+      expect read_file("found") == saved or (is_warned and read_file("found") == target.before)
       if not unused.is_empty() { break }
       expect call < 999
     }
@@ -868,37 +947,63 @@ test "whichever call to the disk fails, the exit code says whether mail was save
 }
 
 test "a full disk leaves the file as it was, and no part of the new one" with scenarios {
+  target = each(Target.all)
   room = each(0, 1, fox_mail.size - 1)
   with_a_and_b(() => {
-    write_file("found", earlier)
+    target.prepare()
     scenarios.main_host().edit_disk(disk => { disk.free_bytes = room })
-    expect run_command("search --save found fox a b") == CommandResult {
+    expect run_command("search {target.options} fox a b") == CommandResult {
       exit_code: 2,
       stdout: fox_lines,
       stderr: "mailindex: found: the disk is full\n{nothing_saved}",
     }
 
-    expect read_file("found") == earlier and files_named_found().size == 1
+    expect target.is_untouched()
   })
 }
 
 test "two searches that save in one file leave all the mail of one of them" with scenarios {
   with_a_and_b(() => {
-    check_concurrent("search --save found fox a b", "search --save found 'not hens' b a")
+    save = "search --save found --replace"
+    check_concurrent("{save} fox a b", "{save} 'not hens' b a")
   })
 }
 
-// Runs `search` once for each of its file operations, calls `change` just before that one, and
-// passes the result to `check`. Each run begins with the usual a, and with earlier mail in found.
+test "of two searches that save in one new file, just one succeeds, and its mail is kept"
+    with scenarios {
+  with_a_and_b(() => {
+    for operation in 1..1000 {
+      Target.new.prepare()
+      (first, other) = sim.pause_at_file_operation(
+        operation,
+        1m,
+        () => run_command("search --save found fox a"),
+        _ => run_command("search --save found fox b"),
+      )
+
+      second = other else return
+      expect [first.exit_code, second.exit_code].sorted() == [0, 2]
+      expect read_file("found")
+        == if first.exit_code == 0 { red_fox + hens + "\n\n" } else { photo }
+      expect files_named_found().size == 1
+    }
+
+    panic("the search ends")
+  })
+}
+
+// Runs a search for fox once for each of its file operations, calls `change` just before that one,
+// and passes the result to `check`. Each run begins with the usual a, and a fresh `target`.
 fn save_while_a_changes(
-  search: Str,
+  target: Target,
   age: Duration,
   change: concurrent fn(),
   check: fn(CommandResult),
 ) {
+  search = "search {target.options} fox a b"
   for operation in 1..1000 {
     write_file("a", mail_in_a)
-    write_file("found", earlier)
+    target.prepare()
     _ = run_command("index a")
     _ = tasks.sleep(age)
     (result, changed) =
@@ -916,17 +1021,18 @@ test "if a mailbox is rewritten at any point, what's saved is what was listed, o
 
   // In the first, the messages keep their offsets, so only the fingerprint can tell.
   after: Text = each(mail_in_a.replace("Hens", "Pigs"), red_fox)
+  target = each(Target.new, :replaced)
   with_a_and_b(() => {
     try_again = "mailindex: a: the mailbox was rewritten while it was being read, so try again\n"
     var is_caught_after_listing = false
     save_while_a_changes(
-      "search --save found fox a b",
+      target,
       age,
       () => write_file("a", after),
       result => {
         if result.exit_code != 0 {
           expect result.exit_code == 2 and result.stderr == try_again + nothing_saved
-          expect read_file("found") == earlier and files_named_found().size == 1
+          expect target.is_untouched()
           if result.stdout == fox_lines { is_caught_after_listing = true }
         } else if result.stdout == fox_lines {
           expect read_file("found") == fox_mail
@@ -944,10 +1050,11 @@ test "if a mailbox is rewritten at any point, what's saved is what was listed, o
 }
 
 test "mail that's delivered at any point doesn't stop a save" with scenarios {
+  target = each(Target.new, :replaced)
   with_a_and_b(() => {
     deliver = mail_in_a + "\n\n" + at_four
     save_while_a_changes(
-      "search --save found fox a b",
+      target,
       1m,
       () => write_file("a", deliver),
       result => {

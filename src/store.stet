@@ -4,6 +4,7 @@
 // A segment's file is named for its contents, so saving one never disturbs the index that's there.
 // Saving the manifest then switches from the old index to the new one in a single step.
 import file_changes { Writer }
+import file_details
 import file_trees
 import io
 import system
@@ -105,20 +106,44 @@ pub fn Draft.add(edit self, bytes: [u8]) {
   @bytes = proof_only(@bytes + bytes)
 }
 
-// Makes or replaces a file, with all that `fill` writes. If this fails, the file is as it was. A
-// new one is for its owner alone.
-pub fn save_mail<E>(path: Path, fill: fn(edit Draft) fails E | io.Error) {
+// Saves all that `fill` writes. If this fails, the file is as it was. A new one is for its owner
+// alone. Unless it `may_replace` one, it fails with `exists` if the name is taken by then.
+pub fn save_mail<E>(path: Path, may_replace: Bool, fill: fn(edit Draft) fails E | io.Error) {
   system.private_file_modes()
 
-  // A durable save can fail after it has replaced the file, so its two syncs are made here.
-  file_changes.save_by_writer(path, durable: false, (edit out) => {
-    var draft = Draft { writer: out.take() }
-    fill(edit draft)
-    out = take draft.writer
-    out.sync()
-  })
+  // A durable save can fail after it has replaced the file, so its two syncs are made apart.
+  if may_replace {
+    file_changes.save_by_writer(path, durable: false, (edit out) => fill_and_sync(edit out, fill))
+  } else {
+    save_new(path, (edit out) => fill_and_sync(edit out, fill))
+  }
 
   io.sync_parent(path) catch e {
     io.print_error("mailindex: the mail was saved, but a power cut could undo that: {e.unquoted()}")
   }
+}
+
+fn fill_and_sync<E>(edit out: Writer, fill: fn(edit Draft) fails E | io.Error) {
+  var draft = Draft { writer: out.take() }
+  fill(edit draft)
+  out = take draft.writer
+  out.sync()
+}
+
+// Like `save_by_writer` with no syncs, but the rename itself refuses a name that's taken.
+fn save_new<E>(path: Path, write: fn(edit Writer) fails E | io.Error) {
+  options = file_changes.SaveOptions { overwrite: :nothing }
+  file_details.with_parent(path, (folder, name) => {
+    file_changes.with_uncommitted_file_in(folder, name, options, pending => {
+      // A Writer needs a File, which would close the pending one unless it were given back.
+      file = io.File.of(pending.file.into_owner(), path.display())
+      file_changes.write_from(file, 0, write) catch e {
+        _ = file.into_handle().into_id()
+        fail e
+      }
+
+      _ = file.into_handle().into_id()
+      pending.commit_unsynced()
+    })
+  })
 }

@@ -32,6 +32,10 @@ def search(*arguments, stdout=subprocess.PIPE):
     return subprocess.run(command, stdout=stdout, stderr=subprocess.PIPE, timeout=60)
 
 
+def replace_if_there():
+    return ["--replace"] if FOUND.exists() else []
+
+
 def columns(output):
     return [line.split(b"\t") for line in output.splitlines()]
 
@@ -45,7 +49,7 @@ for name in (f"box{n}" for n in range(150)):
 resource.setrlimit(resource.RLIMIT_NOFILE, (64, 64))
 for query in ["not zebra", "fox"]:
     for options in [[], ["--limit", "99"], ["--sort", "oldest"], ["--sort", "newest", "--limit", "99"]]:
-        done = search("--save", FOUND, *options, query, *mailboxes)
+        done = search("--save", FOUND, *replace_if_there(), *options, query, *mailboxes)
         assert done.returncode == 0 and done.stdout == search(*options, query, *mailboxes).stdout
         listed = columns(done.stdout)
         expected = [padded(mailboxes[name.decode()][int(number) - 1]) for name, number, *_ in listed]
@@ -56,7 +60,7 @@ for query in ["not zebra", "fox"]:
 # Two names that are printed alike are still two mailboxes.
 for name in ["a\x01", "a\x02"]:
     Path(name).write_text(f"From a@b\n\n{name}\n\n")
-assert search("--save", FOUND, "a", "a\x01", "a\x02").returncode == 0
+assert search("--save", FOUND, "--replace", "a", "a\x01", "a\x02").returncode == 0
 assert FOUND.read_text() == "From a@b\n\na\x01\n\nFrom a@b\n\na\x02\n\n"
 
 # A new file is private, an old one keeps its permissions, and the index's files have the usual ones.
@@ -64,20 +68,33 @@ assert FOUND.stat().st_mode & 0o777 == 0o600
 assert {file.stat().st_mode & 0o777 for file in Path("box0.index").iterdir()} == {0o644}
 FOUND.chmod(0o640)
 os.symlink(FOUND, "link")
-assert search("--save", "link", "--limit", "1", "not zebra", "box0").returncode == 0
+assert search("--save", "link", "--replace", "--limit", "1", "not zebra", "box0").returncode == 0
 assert FOUND.read_bytes() == padded(mailboxes["box0"][0]) and FOUND.stat().st_mode & 0o777 == 0o640
 
 # A mailbox isn't replaced under any name.
 os.symlink("box0", "soft")
 os.link("box0", "hard")
+os.symlink("loop", "loop")  # This name can't be looked up.
 for target, mailbox in [("soft", "box0"), ("box0", "soft"), ("hard", "box0")]:
-    done = search("--save", target, "not zebra", "box1", mailbox)
-    assert (done.returncode, done.stdout) == (2, b"") and target.encode() in done.stderr
-    assert Path("box0").read_bytes() == b"".join(mailboxes["box0"])
+    for options in [[], ["--replace"]]:
+        done = search("--save", target, *options, "not zebra", "box1", "loop", mailbox)
+        assert (done.returncode, done.stdout) == (2, b"") and target.encode() in done.stderr
+        assert b"--replace" not in done.stderr
+        assert Path("box0").read_bytes() == b"".join(mailboxes["box0"])
 
+# Without --replace, a name is refused whatever has it.
 os.mkfifo("pipe")
-for target in ["pipe", "/dev/stdout", "box0/found"]:
-    done = search("--save", target, "not zebra", "box0")
+os.symlink("nowhere", "dangling")
+for target in ["box0", "soft", "dangling", "loop", "pipe", "box0.index", "/dev/stdout"]:
+    done = search("--save", target, "not zebra", "box1")
+    assert (done.returncode, done.stdout) == (2, b""), done
+    assert f"mailindex: {target}:".encode() in done.stderr and b"--replace" in done.stderr
+assert Path("box0").read_bytes() == b"".join(mailboxes["box0"]) and not Path("nowhere").exists()
+
+for target, *options in [
+    ("pipe", "--replace"), ("/dev/stdout", "--replace"), ("box0/found", "--replace"), ("box0/found",)
+]:
+    done = search("--save", target, *options, "not zebra", "box0")
     assert done.returncode == 2 and f"mailindex: {target}".encode() in done.stderr, done
     assert done.stdout == search("not zebra", "box0").stdout and b"nothing was saved" in done.stderr
 
