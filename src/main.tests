@@ -522,6 +522,29 @@ test "a message's day is the local one, and another zone needs no new index" wit
   })
 }
 
+test "mail is put on its Date's day, whatever its zone" with scenarios {
+  letters = [
+    ("Wed, 6 Mar 2019 10:00:00 Eastern Standard Time", "Eastern"),
+    ("Wed, 6 Mar 2019 00:30:00 GMT+1", "Ahead"),
+    ("Wed, 6 Mar 2019 21:00:00 UTC-5", "Behind"),
+    ("Wed, 6 Mar 2019 11:00:00 Europe/Berlin", "Berlin"),
+    (`Wed, 6 Mar 2019 12:00:00 "GMT"`, "Quoted"),
+    ("Wed, 6 Mar 2019 10:00:00 EST", "Known"),
+    ("some day in 2019", "Unreadable"),
+  ].map(((date, subject)) => letter(date, "ann@a.org", subject, "fox"))
+  with_tool(() => {
+    write_file("m", letters.join(""))
+    expect run_command("search --sort oldest date:2019 m").stdout.lines() == [
+      "m\t2\t2019-03-05 23:30\tann@a.org\tAhead",
+      "m\t1\t2019-03-06 10:00\tann@a.org\tEastern",
+      "m\t4\t2019-03-06 11:00\tann@a.org\tBerlin",
+      "m\t5\t2019-03-06 12:00\tann@a.org\tQuoted",
+      "m\t6\t2019-03-06 15:00\tann@a.org\tKnown",
+      "m\t3\t2019-03-07 02:00\tann@a.org\tBehind",
+    ]
+  })
+}
+
 test "a limit gives the first lines of the whole answer" with scenarios {
   with_old_and_new(() => {
     for limit in 1..=10 {
