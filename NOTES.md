@@ -25,6 +25,7 @@ None.
     the line feeds that end each with an empty line.
 13. A search that fails or is killed never leaves the saved file half written. It's only made or
     replaced when the exit code is 0.
+14. A message whose Date has a readable day and time is never dated by its separator.
 
 ## Other rules
 - The index's last offset is the mailbox's size when it was indexed, so an edit to the last message
@@ -54,7 +55,11 @@ None.
 - `--limit` takes plain digits, however many.
 - A `*` is straight after a letter even if that letter's accents or invisible characters are between.
 - A message with no readable Date shows its separator line's date, or else `-`. A date with no known
-  zone is taken as UTC.
+  zone is taken as UTC. After `GMT` or `UTC` and a sign, one digit of hours counts as two, so
+  `GMT+1` is `GMT+01` and `GMT+530` is `GMT+0530`.
+- A known zone still counts with no space before it, after a fraction of a second, or with other
+  words after it. But a name before other words has to be in capitals, so `West Africa Standard Time`
+  is an unknown zone, and not WEST.
 - `show` prints one version of a message's own text, plain if there is one. Attached files and
   messages are only named, even if a search found words in them.
 - Control characters in mail are printed as U+FFFD, except by `show --raw`.

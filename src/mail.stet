@@ -1,7 +1,7 @@
 // Decodes one message into the text that can be searched.
 import system
-import zone
 import extra/mime
+import ./date_header
 import ./html_text
 import ./splitter
 
@@ -69,14 +69,7 @@ fn without_separators(bytes: [u8]) -> [u8] {
   kept
 }
 
-fn date_of(headers: mime.Headers) -> Moment? {
-  written = try zone.parse_email_date(try headers.get_text("Date"))
-  if written.moment() is some(moment) { return moment }
-
-  // RFC 5322 says to take an unknown zone as UTC.
-  :unique(in_utc) = written.moment_in(zone.Zone.new_utc()) else return none
-  in_utc
-}
+fn date_of(headers: mime.Headers) -> Moment? { date_header.moment_of(try headers.get_text("Date")) }
 
 fn header_passages(headers: mime.Headers) -> List<Passage> {
   var passages = List<Passage>()

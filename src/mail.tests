@@ -1,5 +1,6 @@
 import codec
 import time
+import zone
 import ./words
 
 // Returns each passage's field and words, as in "subject: hello there".
