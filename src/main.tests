@@ -131,6 +131,34 @@ test "a result is one line of five columns, whatever its message has or lacks" w
   })
 }
 
+test "a subject that's cut in mid-character keeps its other words" with scenarios {
+  with_tool(() => {
+    write_file("m", concat(["From a@b\nSubject: café th", [u8(0xc3)], "\n\n"]))
+    expect run_command("search café m").stdout == "m\t1\t-\t\tcafé th\u{fffd}\n"
+    expect run_command("show m 1").stdout.starts_with("Subject: café th\u{fffd}\n")
+  })
+}
+
+test "a body with no charset is UTF-8 unless its bad bytes outnumber its whole characters"
+    with scenarios {
+  letters = [
+    ("Cut", "", "caf=C3=A9 th=C3"),
+    ("Footer", "; charset=us-ascii", "caf=C3=A9\n=A9 the list"),
+    ("Latin", "", "caf=E9"),
+    ("French", "", "=AB=A0caf=E9=A0=BB"),
+    ("Outnumbered", "", "caf=C3=A9 =A9 =AE the list"),
+  ].map(((subject, charset, body)) => {
+    "From a@b\nSubject: {subject}\nContent-Type: text/plain{charset}\n"
+      + "Content-Transfer-Encoding: quoted-printable\n\n{body}\n\n"
+  })
+
+  with_tool(() => {
+    write_file("m", letters.join(""))
+    expect run_command("search café m").stdout
+      == "m\t1\t-\t\tCut\nm\t2\t-\t\tFooter\nm\t3\t-\t\tLatin\nm\t4\t-\t\tFrench\n"
+  })
+}
+
 test "a date long ago or far ahead is saved and shown" with scenarios {
   year = each(1900, 1969, 2038, 9999)
   with_tool(() => {
