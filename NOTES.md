@@ -47,6 +47,9 @@ None.
 - `body` covers every text part, including each alternative, attached text files, and the subject,
   addresses and text of attached messages. HTML is searched without its tags, scripts and styles.
   Its words are parted by blocks, pictures and buttons, as its tags and `style` attributes make them.
+- For its headers, a message's charset is the first that any of its parts names, leaving out attached
+  messages. `unknown-8bit` and its like name none. An encoded word that's labelled so, or as US-ASCII,
+  is guessed along with the rest of its header.
 - A phrase doesn't run from one text part into the next, or between two headers of the same name.
 - A query is refused if it has an unknown field, a word or phrase with no letters or digits, or
   parentheses nested about 500 deep.

@@ -39,6 +39,13 @@ middle of a letter. Content-Length is ignored. So where a program such as mutt o
 body unquoted, a line of it that passes, such as a git patch's first, still splits the message, with
 no warning. And `From root` is always text, so mail after it is part of the message before.
 
+## Text with no charset
+The charset of an unencoded header has to be guessed, and so does that of a text part which names
+none, US-ASCII or an unknown one. It's taken for UTF-8 if it has at least as many whole UTF-8
+characters beyond ASCII as bad bytes, and what's bad is shown as U+FFFD. Otherwise it's taken for
+Windows-1252. But if a message names a charset other than UTF-8 or US-ASCII, a header that isn't valid
+UTF-8 is read in that one, or as Windows-1252 if it can't be.
+
 ## Queries
 | Write | To find messages with |
 |-|-|
@@ -107,6 +114,10 @@ mailbox that a message came from is checked again after the copying, and fails i
 - A separator that only counts as its mailbox's first is saved as it is. So further on in FILE, it's
   read as a line of the message before.
 - Mail that's marked as deleted is found until the mail program compacts it away.
+- A guessed charset can be wrong. UTF-8 with more bad bytes than whole characters, such as `café` with
+  a Latin-1 `©` and `®`, still loses its words that aren't ASCII, and a character that's cut can leave
+  up to three bad bytes. Text in another charset loses its own if enough of it happens to be valid
+  UTF-8. The count isn't made for an attachment's name in RFC 2231's form, `name*=`.
 - Calendars, contact cards and rich text are indexed as they're written, so a word that a calendar
   folds across two lines is missed. So are words that only a style sheet or `<sup>` sets apart, and
   text in the charsets UTF-32 and HZ. ² and ₂ aren't digits.

@@ -1,6 +1,7 @@
 // Decodes one message into the text that can be searched.
 import system
 import extra/mime
+import ./charsets { Label }
 import ./date_header
 import ./html_text
 import ./splitter
@@ -33,12 +34,13 @@ const limits = mime.Limits { max_header_bytes: system.no_limit, max_parts: syste
 // `received_at` is the date on the separator line, for a message that has none of its own.
 pub fn decode(bytes: [u8], received_at: Moment?) -> Decoded {
   message = parse(bytes)
-  var passages = header_passages(message.headers)
+  label = charsets.first_label(message)
+  var passages = header_passages(message.headers, label)
   add_text_parts(edit passages, message, 0)
   summary = Summary {
-    date: date_of(message.headers) else received_at,
-    sender: message.headers.get_text("From") else "",
-    subject: message.headers.get_text("Subject") else "",
+    date: date_header.moment_of(first_text(message.headers, "Date", label)) else received_at,
+    sender: first_text(message.headers, "From", label),
+    subject: first_text(message.headers, "Subject", label),
   }
 
   Decoded { summary, passages }
@@ -69,14 +71,17 @@ fn without_separators(bytes: [u8]) -> [u8] {
   kept
 }
 
-fn date_of(headers: mime.Headers) -> Moment? { date_header.moment_of(try headers.get_text("Date")) }
+// Returns the text of the first header of this name, or nothing if there's none.
+fn first_text(headers: mime.Headers, name: Str, label: Label?) -> Text {
+  charsets.header_text(headers.get(name) else [], label)
+}
 
-fn header_passages(headers: mime.Headers) -> List<Passage> {
+fn header_passages(headers: mime.Headers, label: Label?) -> List<Passage> {
   var passages = List<Passage>()
   for field in Field.all {
     name = field.header else continue
     for value in headers.get_all(name) {
-      passages.push(Passage { field, text: mime.decode_header_text(value) })
+      passages.push(Passage { field, text: charsets.header_text(value, label) })
     }
   }
 
@@ -108,7 +113,7 @@ fn add_text_parts(edit passages: List<Passage>, part: mime.Part, depth: Int) {
 
 // A forwarded message's sender and subject belong to the body of the message that carries it.
 fn add_attached_message(edit passages: List<Passage>, attached: mime.Part, depth: Int) {
-  for passage in header_passages(attached.headers) {
+  for passage in header_passages(attached.headers, charsets.first_label(attached)) {
     passages.push(Passage { ..passage, field: :body })
   }
 
@@ -119,17 +124,18 @@ fn add_attached_message(edit passages: List<Passage>, attached: mime.Part, depth
 // names of its attachments.
 pub fn readable(bytes: [u8]) -> Readable {
   message = parse(bytes)
+  label = charsets.first_label(message)
   var headers = List<(Text, Text)>()
   for name in ["Date"] + Field.all.filter_map(field => field.header) {
     for value in message.headers.get_all(name) {
-      headers.push((name, mime.decode_header_text(value)))
+      headers.push((name, charsets.header_text(value, label)))
     }
   }
 
   var texts = message.body_parts("text/plain").map(part => text_of(part))
   has_usual_text = not texts.is_empty()
   for part in message.attachments() {
-    (name, kind) = (part.headers.file_name(), part.headers.content_type())
+    (name, kind) = (charsets.file_name(part, label), part.headers.content_type())
 
     // A multipart is only listed here if it was too broken to take apart.
     is_text = kind.starts_with("multipart/") or (kind.starts_with("text/") and not has_usual_text)
@@ -144,7 +150,7 @@ pub fn readable(bytes: [u8]) -> Readable {
 }
 
 fn text_of(part: mime.Part) -> Text {
-  text = part.text_lossy()
+  text = charsets.body_text(part)
   match part.headers.content_type() {
     "text/html" | "text/x-amp-html" | "text/watch-html" => html_text.text_of(text)
     "text/plain"

@@ -7,7 +7,7 @@ import ./segment
 
 // Raise the number to have indexes rebuilt: whenever the saved bytes or the rules for words change,
 // and after fixing a bug that could have saved a wrong index.
-const format_line = "mailindex 9, Unicode {unicode.version}\n"
+const format_line = "mailindex 10, Unicode {unicode.version}\n"
 
 // A segment for the `mail_bytes` of the mailbox that follow those of the segments before it.
 // `checksum` is of its whole file.

@@ -25,8 +25,8 @@ test "a manifest whose segments don't add up to its fingerprint is damaged" {
   expect (decode(manifest.encode()) is not none) == (size == 90)
 }
 
-test "an index of format 1 to 8 isn't trusted, since its offsets, words or dates may be wrong" {
-  line = "mailindex {each(1..=8)}, Unicode {unicode.version}\n"
+test "an index of format 1 to 9 isn't trusted, since its offsets, words or dates may be wrong" {
+  line = "mailindex {each(1..=9)}, Unicode {unicode.version}\n"
   body = bytes.encode(Manifest { fingerprint: Fingerprint { size: 0, hash: 0 }, segments: [] })
   saved = concat([line, xxh.xxh64(body).le_bytes(), body])
   expect decode(saved) is none
@@ -56,5 +56,5 @@ test "the same mail is saved as the same bytes, for as long as the format keeps 
   encoded = built.encode()
   expect encoded.layout.entries.size > 1 and encoded.layout.terms.size > 1
   expect (format_line.cut(',').0, xxh.xxh64(encoded.contents).hex(16))
-    == ("mailindex 9", "4b05a4d57a3d454c")
+    == ("mailindex 10", "4b05a4d57a3d454c")
 }
