@@ -291,6 +291,28 @@ test "a message whose text isn't plain or HTML, or can't be taken apart, is stil
   })
 }
 
+fn two_parts(subject: Str, kind: Str, first: Str, second: Str) -> Text {
+  "From a@b\nFrom: ann@a.org\nSubject: {subject}\nContent-Type: multipart/{kind}; boundary=b\n\n"
+    + "--b\nContent-Type: {first}\n--b\nContent-Type: {second}\n--b--\n"
+}
+
+test "a blank plain version doesn't hide the HTML one" with scenarios {
+  page = "text/html\n\n<p>The fox is in.</p>"
+  with_tool(() => {
+    write_file("m", two_parts("Offer", "alternative", "text/plain\n\n \n", page))
+    expect run_command("show m 1").stdout == "Subject: Offer\nFrom: ann@a.org\n\nThe fox is in.\n"
+  })
+}
+
+test "a list's footer doesn't hide an enriched letter" with scenarios {
+  footer = "text/plain\n\nThe hens list"
+  with_tool(() => {
+    write_file("m", two_parts("Hens", "mixed", "text/enriched\n\nA fox got in.", footer))
+    expect run_command("show m 1").stdout
+      == "Subject: Hens\nFrom: ann@a.org\n\nA fox got in.\n\nThe hens list\n"
+  })
+}
+
 test "a message keeps its header after a quoted copy of its separator line" with scenarios {
   with_tool(() => {
     (separator, some(rest)) = invoice.cut('\n') else panic("it has several lines")
