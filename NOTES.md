@@ -26,6 +26,7 @@ None.
 13. A search that fails or is killed never leaves the saved file half written. It's only made or
     replaced when the exit code is 0.
 14. A message whose Date has a readable day and time is never dated by its separator.
+15. If a version of a message's own text has words, `show` never prints a blank one instead.
 
 ## Other rules
 - The index's last offset is the mailbox's size when it was indexed, so an edit to the last message
@@ -63,8 +64,12 @@ None.
 - A known zone still counts with no space before it, after a fraction of a second, or with other
   words after it. But a name before other words has to be in capitals, so `West Africa Standard Time`
   is an unknown zone, and not WEST.
-- `show` prints one version of a message's own text, plain if there is one. Attached files and
-  messages are only named, even if a search found words in them.
+- `show` prints one version of a message's own text, plain if there is one. It passes over one with
+  only white space or invisible characters, or HTML with no text, if another has text. Attached files
+  and messages are only named, even if a search found words in them.
+- A letter in enriched text, rich text or Markdown is printed as it's written, in its place among the
+  plain and HTML parts. Other text with no file name, such as a calendar, is only printed if there's no
+  plain or HTML part, or it's the only version that isn't blank.
 - Control characters in mail are printed as U+FFFD, except by `show --raw`.
 - A mailbox has to be a regular file whose first line that isn't blank is a separator, with nothing
   before "From ". An empty one has no messages. If one mailbox fails, the others are still handled,

@@ -4,6 +4,7 @@ import extra/mime
 import ./charsets { Label }
 import ./date_header
 import ./html_text
+import ./letter
 import ./splitter
 
 // The places that a query can name.
@@ -132,10 +133,14 @@ pub fn readable(bytes: [u8]) -> Readable {
     }
   }
 
-  var texts = message.body_parts("text/plain").map(part => text_of(part))
-  has_usual_text = not texts.is_empty()
+  // With no plain or HTML text, whatever other text there is gets printed below.
+  has_usual_text = not message.body_parts("text/plain").is_empty()
+  pieces: List<letter.Piece> = if has_usual_text { letter.pieces_of(message, text_of) } else { [] }
+  printed = Set.of(pieces.map(piece => piece.start))
+  var texts = pieces.map(piece => piece.text)
   for part in message.attachments() {
     (name, kind) = (charsets.file_name(part, label), part.headers.content_type())
+    if name is none and printed.has(part.start) { continue }
 
     // A multipart is only listed here if it was too broken to take apart.
     is_text = kind.starts_with("multipart/") or (kind.starts_with("text/") and not has_usual_text)
@@ -144,6 +149,10 @@ pub fn readable(bytes: [u8]) -> Readable {
     } else {
       headers.push(("Attachment", name else kind))
     }
+  }
+
+  if not has_usual_text and not texts.all(text => letter.is_blank(text)) {
+    texts.retain(text => not letter.is_blank(text))
   }
 
   Readable { headers, texts }

@@ -403,13 +403,13 @@ test "the best version that has text is shown, with any footer after it" (
   wrappers: Wrappers,
 ) {
   with_text = versions.filter(version => not version.shown.is_empty())
-  best = with_text.max_by(version => version.rank)?.shown
+  best = words.split(with_text.max_by(version => version.rank)?.shown else "")
   alternative = multipart("alternative", versions.map(version => version.source()))
-  letter = wrapped(alternative, wrappers, "outer")
-  expect Set.of(words_shown(letter)) == Set.of(words.split(best else ""))
+  own = wrapped(alternative, wrappers, "outer")
+  expect Set.of(words_shown(own)) == Set.of(best)
 
   footer = "Content-Type: text/plain\n\nfooter"
-  expect words_shown(multipart("mixed", [letter, footer])) == words_shown(letter) + ["footer"]
+  expect words_shown(multipart("mixed", [own, footer])) == best + ["footer"]
 }
 
 test "some text is shown if any version has it, however deep it is" (versions: WrappedVersions) {
@@ -420,12 +420,28 @@ test "some text is shown if any version has it, however deep it is" (versions: W
 
 test "a letter is shown beside other text as an HTML one is, unless it's attached" {
   kind = each("enriched", "richtext", "markdown", "x-amp-html")
-  letter = "Content-Type: text/html\n{each("", "Content-Disposition: Attachment\n")}\nletter"
+  own = "Content-Type: text/html\n{each("", "Content-Disposition: Attachment\n")}\nletter"
   (text, picture) = ("Content-Type: text/plain\n\nother", "Content-Type: image/png\n\n")
-  message = multipart("mixed", each([letter, text], [text, picture, letter], [text, letter, text]))
+  message = multipart("mixed", each([own, text], [text, picture, own], [text, own, text]))
   (as_html, as_kind) = (readable(message), readable(message.replace("html", kind)))
   expect as_kind.texts == as_html.texts
   expect as_kind.headers.size == as_html.headers.size
+}
+
+test "a blank version is passed over for text of any kind" {
+  blank = each(Version.empty, :empty_page, :empty_enriched).source()
+  other = "Content-Type: text/{each("richtext", "calendar")}\n\nfox"
+  own = multipart("alternative", each([blank, other], [other, blank]))
+  expect readable(own).texts == ["fox"]
+  expect readable(multipart("mixed", [own, "\nfooter"])).texts == ["fox", "footer"]
+}
+
+test "a uuencoded file is named, and isn't taken for a version's text" {
+  (file, page) = ("begin 644 a.bin\n#86)C\n`\nend", "Content-Type: text/html\n\nfox")
+  expect readable(multipart("alternative", ["Content-Type: text/plain\n\n{file}", page]))
+    == Readable { headers: [("Attachment", "a.bin")], texts: ["fox"] }
+  expect words_shown(multipart("mixed", ["Content-Type: text/plain; name=a\n\nred\n{file}\nfox"]))
+    == ["red", "fox"]
 }
 
 test "what's attached is still named, even in a version that's passed over" {
@@ -436,6 +452,9 @@ test "what's attached is still named, even in a version that's passed over" {
       headers: [("Attachment", "a.png"), ("Attachment", "text/calendar")],
       texts: ["fox"],
     }
+
+  expect readable(multipart("mixed", ["\nfox", multipart("alternative", [invitation])]))
+    == Readable { headers: [("Attachment", "text/calendar")], texts: ["fox"] }
 }
 
 test "the date is the message's own, or else the separator's" {
