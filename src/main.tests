@@ -233,6 +233,13 @@ test "another program's not or wildcard is refused, and nothing is listed" with 
   })
 }
 
+test "a pasted dash is refused as a typed one is" with scenarios {
+  with_tool(() => {
+    expect run_command("search 'red –fox' inbox")
+      == refused(`can't read the query: write "not" in place of the dash in –fox`)
+  })
+}
+
 test "appended mail is added to the index" with scenarios {
   with_tool(() => {
     _ = run_command("index inbox")
