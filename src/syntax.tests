@@ -209,6 +209,30 @@ test "a ! before a phrase, a field or a parenthesis is refused too" {
   expect reason_for(each(`!"a b"`, "!from:a", "!(a or b)", "a ! b")).starts_with(`write "not"`)
 }
 
+const dashes: List<Text> = [
+  "\u{2010}",
+  "\u{2011}",
+  "\u{2012}",
+  "\u{2013}",
+  "\u{2014}",
+  "\u{2015}",
+  "\u{2212}",
+  "\u{ff0d}",
+]
+
+test "any dash is refused wherever a word could begin, and is punctuation anywhere else" {
+  dash = each(dashes + ["-"])
+  for before in ["", "a ", "a not ", "a or ", "from:", "date:", `"a"`, "(a)"] {
+    for after in ["b", " b", `"b c"`, "(b)", "from:b", "2024"] {
+      expect reading_of(before + dash + after).0 is none
+      expect reading_of("({before}{dash}{after})").0 is none
+    }
+  }
+
+  expect parse(each("a{dash}b", "a{dash}b{dash}", "\"{dash}a {dash}b\"", "“{dash}a b”"))
+    == parse(`"a b"`)
+}
+
 type Letter = a | b | c
 type Formula = word(Letter) | all(Formula, Formula) | some_of(Formula, Formula) | negated(Formula)
 
