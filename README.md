@@ -65,7 +65,8 @@ Curly quotes work too: each of `“`, `”` and `„` opens a phrase, which ends
 `"`. Inside straight quotes they're punctuation. A phrase that isn't closed is refused.
 
 There are no wildcards, so an unquoted word with `*` straight after a letter or digit is refused. So
-is one that begins with `!` or `-`: write `not`. In quotes, these marks are punctuation.
+is one that begins with `!` or a dash: write `not`. A dash is `-`, U+2010 to U+2015, U+2212 or U+FF0D.
+In quotes, these marks are punctuation, and so is a dash inside a word.
 
 A message's day is the one that its result line shows, in your time zone, and another zone needs no
 new index. A `date:` value is refused if it has any other form, isn't in the calendar, or ends before

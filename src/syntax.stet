@@ -115,7 +115,7 @@ fn eat_text(edit input: scan.Scanner) -> Text {
   }
 
   // Other programs take a dash or a ! to mean "not", and dropping it would find the opposite.
-  if text.starts_with("-") {
+  if text.bytes.decode_char(0) is some((first, _)) and is_dash(first) {
     fail BadQuery { reason: "write \"not\" in place of the dash in {text}" }
   }
 
@@ -136,6 +136,9 @@ fn eat_unquoted(edit input: scan.Scanner) -> Text {
 }
 
 fn is_quote(c: Char) -> Bool { c is '"' | '“' | '”' | '„' }
+
+// Autocorrection and pasting turn a hyphen into one of the others.
+fn is_dash(c: Char) -> Bool { c is '-' | '\u{2010}'..='\u{2015}' | '\u{2212}' | '\u{ff0d}' }
 
 fn skip_spaces(edit input: scan.Scanner) { _ = input.eat_chars_while(c => c.is_space()) }
 
