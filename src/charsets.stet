@@ -2,19 +2,21 @@
 // take UTF-8 for Windows-1252, so this makes that guess by counting.
 import extra/mime
 
+const ascii = ascii_set_where(c => c < 0x80)
+
 // Whether these bytes aren't valid UTF-8, but have at least as many whole characters beyond ASCII
 // as bytes that belong to no character.
 fn is_damaged_utf8(bytes: [u8]) -> Bool {
   if bytes.utf8() is not none { return false }
 
-  var whole = 0, bad = 0, at = 0
+  var whole = 0, bad = 0, at = bytes.skip(0, ascii)
   while at < bytes.size {
     if bytes.decode_char(at) is some((_, size)) {
-      if size > 1 { whole += 1 }
-      at += size
+      whole += 1
+      at = bytes.skip(at + size, ascii)
     } else {
       bad += 1
-      at += 1
+      at = bytes.skip(at + 1, ascii)
     }
   }
 
