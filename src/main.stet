@@ -1,7 +1,6 @@
 // The command line, and what's printed.
 import cli
 import file_changes
-import file_details
 import io
 import printf
 import system
@@ -24,15 +23,8 @@ claim never uses files except [
   store.open,
   io.Folder.save,
   io.Folder.remove,
-  file_changes.save_by_writer,
-  file_details.with_parent,
-  file_changes.with_uncommitted_file_in,
-  file_changes.write_from,
-  file_changes.PendingFile.commit_unsynced,
-  file_changes.Writer.add,
-  file_changes.Writer.sync,
-  io.sync_parent,
-  system.private_file_modes,
+  store.save_mail,
+  store.Draft.add,
 ]
 
 // A save can only replace a file if the command line has --replace.

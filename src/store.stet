@@ -109,6 +109,20 @@ pub fn Draft.add(edit self, bytes: [u8]) {
 // Saves all that `fill` writes. If this fails, the file is as it was. A new one is for its owner
 // alone. Unless it `may_replace` one, it fails with `exists` if the name is taken by then.
 pub fn save_mail<E>(path: Path, may_replace: Bool, fill: fn(edit Draft) fails E | io.Error) {
+  // Just two of these can put a file in place, and main's claims say when each may.
+  claim never uses files except [
+    files.read,
+    file_changes.save_by_writer,
+    file_details.with_parent,
+    file_changes.with_uncommitted_file_in,
+    file_changes.write_from,
+    file_changes.PendingFile.commit_unsynced,
+    file_changes.Writer.add,
+    file_changes.Writer.sync,
+    io.sync_parent,
+    system.private_file_modes,
+  ]
+
   system.private_file_modes()
 
   // A durable save can fail after it has replaced the file, so its two syncs are made apart.
