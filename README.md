@@ -201,11 +201,14 @@ Only tested:
 - Each offset is where its separator line begins, including past 4 GiB (`slow/large.py`).
 - An extended index finds what a new one does, even if the mailbox was cut off at any byte.
 - A phrase means the same in curly quotes as in straight ones, and which queries are refused.
+- That nothing after a Date's day and time loses them, and which zone it's read in.
+- Which charset is guessed, and that `show` prints a version that has text.
 - Days where the clocks change at midnight. `test/dates.py` compares dates, order, limits and counts
   with Python's, in several zones.
 - A mailbox that's rewritten while a later one is searched is left out of a sorted or counted answer.
 - That a saved file is whole or as it was, after a kill, a power cut, a failing disk, a closed pipe or
   a rewrite, and its permissions. `test/saving.py` compares its bytes with Python's.
+- That a file which appears at any point of a search is kept, even if another save made it.
 - Decoding, splitting into words, and saving and reading the index. `src/search.tests` compares whole
   searches with reading each message, and `test/reference.py` does so on mail that Python's libraries
   wrote. One test fails if a sample's saved bytes change without a new format number.
