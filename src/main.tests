@@ -5,6 +5,7 @@ import server/scenarios {
   check_all_or_nothing, check_concurrent, CommandResult, read_file, read_file_bytes, run_command,
   write_file,
 }
+import ./sample_mail { multipart, stored_message }
 
 const lunch = """
   From ann@a.org Tue Mar  5 10:00:00 2024
@@ -194,37 +195,30 @@ test "a bad query or mailbox isn't mistaken for no match" with scenarios {
   })
 }
 
-// Returns four messages from Ann, an hour apart, and the line that a search prints for each.
-fn notes_from_ann() -> (Text, List<Text>) {
-  var contents = "", lines = List<Text>()
-  for i, (subject, body) in [
-    ("Red alert", "The fox is red, and the tea is green."),
-    ("Red fox", "Two invoices."),
-    ("Lunch", "She said green tea twice."),
-    ("Supper", "She said twice that green tea is off."),
-  ] {
-    contents.add("From ann@a.org Tue Mar  5 {10 + i}:00:00 2024\n")
-    contents.add("From: Ann <ann@a.org>\nSubject: {subject}\n\n{body}\n\n")
-    lines.push("box\t{i + 1}\t2024-03-05 {10 + i}:00\tAnn <ann@a.org>\t{subject}\n")
-  }
+const ann = "Ann <ann@a.org>"
+const bob = "Bob <bob@b.org>"
+const cy = "Cy <cy@c.org>"
 
-  (contents, lines)
-}
+const mail_from_ann = stored_message(ann, "Red alert", "The fox is red, and the tea is green.")
+  + stored_message(ann, "Red fox", "Two invoices.")
+  + stored_message(ann, "Lunch", "She said green tea twice.")
+  + stored_message(ann, "Supper", "She said twice that green tea is off.")
 
 test "curly quotes make a phrase, except inside straight ones" with scenarios {
-  (contents, lines) = notes_from_ann()
+  lines = [(2, "Red fox"), (3, "Lunch"), (4, "Supper")].map(
+    ((number, subject)) => "box\t{number}\t2024-03-05 10:00\t{ann}\t{subject}\n"
+  )
   with_tool(() => {
-    write_file("box", contents)
+    write_file("box", mail_from_ann)
     _ = run_command("index box")
-    expect run_command("search 'subject:“red fox” or „green tea“' box")
-      == printed(lines[1..].join(""))
-    expect run_command(`search 'from:*@a.org "said “green tea” twice*"' box`) == printed(lines[2])
+    expect run_command("search 'subject:“red fox” or „green tea“' box") == printed(lines.join(""))
+    expect run_command(`search 'from:*@a.org "said “green tea” twice*"' box`) == printed(lines[1])
   })
 }
 
 test "another program's not or wildcard is refused, and nothing is listed" with scenarios {
   with_tool(() => {
-    write_file("box", notes_from_ann().0)
+    write_file("box", mail_from_ann)
     expect run_command("search '!fox' box")
       == refused(`can't read the query: write "not" in place of the ! in !fox`)
     expect run_command("search 'invoi*' box") == refused(
@@ -298,23 +292,24 @@ test "a message whose text isn't plain or HTML, or can't be taken apart, is stil
   })
 }
 
-fn two_parts(subject: Str, kind: Str, first: Str, second: Str) -> Text {
-  "From a@b\nFrom: ann@a.org\nSubject: {subject}\nContent-Type: multipart/{kind}; boundary=b\n\n"
-    + "--b\nContent-Type: {first}\n--b\nContent-Type: {second}\n--b--\n"
-}
-
 test "a blank plain version doesn't hide the HTML one" with scenarios {
-  page = "text/html\n\n<p>The fox is in.</p>"
+  versions: List<Text> = [
+    "Content-Type: text/plain\n\n \n",
+    "Content-Type: text/html\n\n<p>The fox is in.</p>",
+  ]
   with_tool(() => {
-    write_file("m", two_parts("Offer", "alternative", "text/plain\n\n \n", page))
+    write_file("m", stored_message("ann@a.org", "Offer", multipart("alternative", versions)))
     expect run_command("show m 1").stdout == "Subject: Offer\nFrom: ann@a.org\n\nThe fox is in.\n"
   })
 }
 
 test "a list's footer doesn't hide an enriched letter" with scenarios {
-  footer = "text/plain\n\nThe hens list"
+  parts: List<Text> = [
+    "Content-Type: text/enriched\n\nA fox got in.",
+    "Content-Type: text/plain\n\nThe hens list",
+  ]
   with_tool(() => {
-    write_file("m", two_parts("Hens", "mixed", "text/enriched\n\nA fox got in.", footer))
+    write_file("m", stored_message("ann@a.org", "Hens", multipart("mixed", parts)))
     expect run_command("show m 1").stdout
       == "Subject: Hens\nFrom: ann@a.org\n\nA fox got in.\n\nThe hens list\n"
   })
@@ -518,24 +513,21 @@ test "an index isn't extended over mail that changed just after it was checked" 
 
 // ## Dates, order and counts
 
-fn letter(date: Str, sender: Str, subject: Str, body: Str) -> Text {
-  "From a@b Tue Mar  5 10:00:00 2024\nDate: {date}\nFrom: {sender}\nSubject: {subject}\n\n{body}\n\n"
-}
+const old_mail = stored_message(
+  ann,
+  "Rent",
+  "The rent for 2024.",
+  date: "31 Dec 2023 23:59:59 +0000",
+)
+  + stored_message(bob, "Party", "Come early.", date: "31 Dec 2023 20:00:00 -0500")
+  + stored_message(ann, "Draft", "Not sent.", received: "")
+  + stored_message(ann, "Leap", "One more day.", date: "29 Feb 2024 12:00:30 +0000")
+  + stored_message(cy, "Keys", "Under the mat.", received: "Sat Jun  1 09:00:00 2019")
 
-const ann = "Ann <ann@a.org>"
-const bob = "Bob <bob@b.org>"
-const cy = "Cy <cy@c.org>"
-
-const old_mail = letter("31 Dec 2023 23:59:59 +0000", ann, "Rent", "The rent for 2024.")
-  + letter("31 Dec 2023 20:00:00 -0500", bob, "Party", "Come early.")
-  + "From ann@a.org\nFrom: {ann}\nSubject: Draft\n\nNot sent.\n\n"
-  + letter("29 Feb 2024 12:00:30 +0000", ann, "Leap", "One more day.")
-  + "From cy@c.org Sat Jun  1 09:00:00 2019\nFrom: {cy}\nSubject: Keys\n\nUnder the mat.\n\n"
-
-const new_mail = letter("1 Mar 2024 00:30:00 +0100", bob, "Late", "Still up?")
-  + letter("29 Feb 2024 13:00:30 +0100", ann, "Tie", "The same second.")
-  + letter("29 Feb 2024 12:00:45 +0000", cy, "Soon", "The same minute.")
-  + letter("1 Mar 2024 00:00:00 +0000", ann, "March", "At midnight.")
+const new_mail = stored_message(bob, "Late", "Still up?", date: "1 Mar 2024 00:30:00 +0100")
+  + stored_message(ann, "Tie", "The same second.", date: "29 Feb 2024 13:00:30 +0100")
+  + stored_message(cy, "Soon", "The same minute.", date: "29 Feb 2024 12:00:45 +0000")
+  + stored_message(ann, "March", "At midnight.", date: "1 Mar 2024 00:00:00 +0000")
 
 table Mail | line: Str {
   rent     | "old\t1\t2023-12-31 23:59\tAnn <ann@a.org>\tRent\n"
@@ -588,7 +580,7 @@ test "mail is put on its Date's day, whatever its zone" with scenarios {
     (`Wed, 6 Mar 2019 12:00:00 "GMT"`, "Quoted"),
     ("Wed, 6 Mar 2019 10:00:00 EST", "Known"),
     ("some day in 2019", "Unreadable"),
-  ].map(((date, subject)) => letter(date, "ann@a.org", subject, "fox"))
+  ].map(((date, subject)) => stored_message("ann@a.org", subject, "fox", date: date))
   with_tool(() => {
     write_file("m", letters.join(""))
     expect run_command("search --sort oldest date:2019 m").stdout.lines() == [
@@ -673,8 +665,8 @@ test "the order is by instant, even where the clocks go back" with scenarios {
   with_tool(() => {
     write_file(
       "box",
-      letter("3 Nov 2024 01:10 -0800", "", "Later", "fox")
-        + letter("3 Nov 2024 01:50 -0700", "", "Earlier", "fox"),
+      stored_message("", "Later", "fox", date: "3 Nov 2024 01:10 -0800")
+        + stored_message("", "Earlier", "fox", date: "3 Nov 2024 01:50 -0700"),
     )
     expect run_command("TZ=PST8PDT,M3.2.0,M11.1.0 search --sort oldest fox box").stdout
       == "box\t2\t2024-11-03 01:50\t\tEarlier\nbox\t1\t2024-11-03 01:10\t\tLater\n"
@@ -781,18 +773,22 @@ test "a count is in plain digits" with scenarios {
 
 // ## Saving
 
-fn note(sender: Str, date: Str, subject: Str, body: Str) -> Text {
-  "From {sender} {date}\nFrom: {sender}\nSubject: {subject}\n\n{body}"
-}
+const red_fox = stored_message("ann@a.org", "Lunch", "Try the Red Fox?")
+const at_four = stored_message("bob@a.org", "Tea", "At four.", received: "Wed Mar  6 09:00:00 2024")
 
-const red_fox = note("ann@a.org", "Tue Mar  5 10:00:00 2024", "Lunch", "Try the Red Fox?\n\n")
-const at_four = note("bob@a.org", "Wed Mar  6 09:00:00 2024", "Tea", "At four.\n\n")
+const hens = stored_message(
+  "cy@a.org",
+  "Hens",
+  "A fox got in.\n>From the wood, I think.",
+  received: "Fri Mar  8 12:30:00 2024",
+  ending: "",
+)
 
-const hens =
-  note("cy@a.org", "Fri Mar  8 12:30:00 2024", "Hens", "A fox got in.\n>From the wood, I think.")
+const photo =
+  stored_message("dee@a.org", "Photo", "The fox again.", received: "Thu Mar  7 08:15:00 2024")
 
-const photo = note("dee@a.org", "Thu Mar  7 08:15:00 2024", "Photo", "The fox again.\n\n")
-const earlier = note("eve@a.org", "Mon Jan  2 07:00:00 2023", "Invoice", "Please pay.\n\n")
+const earlier =
+  stored_message("eve@a.org", "Invoice", "Please pay.", received: "Mon Jan  2 07:00:00 2023")
 
 const red_fox_columns = "2024-03-05 10:00\tann@a.org\tLunch\n"
 const hens_columns = "2024-03-08 12:30\tcy@a.org\tHens\n"

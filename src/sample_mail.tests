@@ -14,3 +14,20 @@ pub fn multipart(kind: Str, parts: [Text], prefix: Str = "") -> Text {
   for part in parts { text.add("--{boundary}\n{part}\n") }
   text + "--{boundary}--\n"
 }
+
+// Returns a message as a mailbox stores it. `received` goes on its separator line, and `date` in
+// its header. The `content` is its text, or else a part with a Content-Type of its own.
+pub fn stored_message(
+  sender: Str,
+  subject: Str,
+  content: Str,
+  received: Str = "Tue Mar  5 10:00:00 2024",
+  date: Str? = none,
+  ending: Str = "\n\n",
+) -> Text {
+  var header = "From a@b {received}".trim_end() + "\n"
+  if date is some(value) { header.add("Date: {value}\n") }
+  header.add("From: {sender}\nSubject: {subject}\n")
+  if not content.starts_with("Content-Type:") { header.add("\n") }
+  "{header}{content}{ending}"
+}
