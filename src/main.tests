@@ -6,6 +6,7 @@ import server/scenarios {
   write_file,
 }
 import ./sample_mail { multipart, stored_message }
+import ./scene { files_named, printed, refused, Setup, with_mailboxes }
 
 const lunch = """
   From ann@a.org Tue Mar  5 10:00:00 2024
@@ -44,27 +45,15 @@ const invoice = """
 
 const inbox = lunch + reply + invoice
 
-fn with_tool(scene: fn()) {
-  scenarios.run(main, autostart: false, files: [("inbox", inbox), ("old", reply)], scene)
-}
-
-fn printed(stdout: Str) -> CommandResult { CommandResult { stdout } }
-
-fn refused(message: Str) -> CommandResult {
-  CommandResult { exit_code: 2, stderr: "mailindex: {message}\n" }
-}
+const inbox_and_old = Setup { mailboxes: [("inbox", inbox), ("old", reply)] }
 
 const rebuilt = "inbox: the mailbox has changed, so the index was rebuilt"
 const repaired = "inbox: the index was damaged or from another version, so it was rebuilt"
 
-fn index_files() -> List<Text> {
-  scenarios.main_host()
-    .edit_disk(disk => disk.files.keys())
-    .filter(name => name.contains("inbox.index/"))
-}
+fn index_files() -> List<Text> { files_named("inbox.index/") }
 
 test "an index is built once, and then kept" with scenarios {
-  with_tool(() => {
+  with_mailboxes(inbox_and_old, () => {
     expect run_command("index inbox") == printed("inbox: built the index (3 messages)\n")
     expect run_command("index inbox inbox.index old")
       == printed("inbox: the index is up to date (3 messages)\nold: built the index (1 message)\n")
@@ -73,7 +62,7 @@ test "an index is built once, and then kept" with scenarios {
 }
 
 test "a changed mailbox's index is rebuilt" with scenarios {
-  with_tool(() => {
+  with_mailboxes(inbox_and_old, () => {
     _ = run_command("index inbox")
     write_file("inbox", inbox.replace("noon", "nine"))
     expect run_command("index inbox") == printed("{rebuilt} (3 messages)\n")
@@ -84,7 +73,7 @@ test "a changed mailbox's index is rebuilt" with scenarios {
 }
 
 test "damage to any of the index's files is repaired" with scenarios {
-  with_tool(() => {
+  with_mailboxes(inbox_and_old, () => {
     _ = run_command("index inbox")
     expect index_files().size > 1
     for name in index_files() {
@@ -95,7 +84,7 @@ test "damage to any of the index's files is repaired" with scenarios {
 }
 
 test "what isn't a mailbox is reported, and the others are still indexed" with scenarios {
-  with_tool(() => {
+  with_mailboxes(inbox_and_old, () => {
     write_file("notes/a", "Dear Fred,\n")
     expect run_command("index notes") == refused("notes: it's a folder")
     expect run_command("index notes/a").stderr
@@ -112,7 +101,7 @@ const reply_line = "inbox\t2\t2024-03-06 08:00\tbob@b.org\tRe: Lunch plans\n"
 const invoice_line = "inbox\t3\t2024-03-07 09:00\tCafé <shop@c.org>\tInvoice\n"
 
 test "a search lists each match's date, sender and subject" with scenarios {
-  with_tool(() => {
+  with_mailboxes(inbox_and_old, () => {
     _ = run_command("index inbox old")
     expect run_command("search 'red fox' inbox") == printed(lunch_line + reply_line)
     expect run_command(`search '"red fox" or soups' inbox`) == printed(lunch_line + invoice_line)
@@ -126,14 +115,14 @@ test "a search lists each match's date, sender and subject" with scenarios {
 }
 
 test "a result is one line of five columns, whatever its message has or lacks" with scenarios {
-  with_tool(() => {
+  with_mailboxes(inbox_and_old, () => {
     write_file("inbox", "From a@b\nDate: soon\nSubject: =?utf-8?Q?a=09b=0Ac=1B[2J?=\n\nfox\n")
     expect run_command("search fox inbox").stdout == "inbox\t1\t-\t\ta b c\u{fffd}[2J\n"
   })
 }
 
 test "a subject that's cut in mid-character keeps its other words" with scenarios {
-  with_tool(() => {
+  with_mailboxes(inbox_and_old, () => {
     write_file("m", concat(["From a@b\nSubject: café th", [u8(0xc3)], "\n\n"]))
     expect run_command("search café m").stdout == "m\t1\t-\t\tcafé th\u{fffd}\n"
     expect run_command("show m 1").stdout.starts_with("Subject: café th\u{fffd}\n")
@@ -153,7 +142,7 @@ test "a body with no charset is UTF-8 unless its bad bytes outnumber its whole c
       + "Content-Transfer-Encoding: quoted-printable\n\n{body}\n\n"
   })
 
-  with_tool(() => {
+  with_mailboxes(inbox_and_old, () => {
     write_file("m", letters.join(""))
     expect run_command("search café m").stdout
       == "m\t1\t-\t\tCut\nm\t2\t-\t\tFooter\nm\t3\t-\t\tLatin\nm\t4\t-\t\tFrench\n"
@@ -162,7 +151,7 @@ test "a body with no charset is UTF-8 unless its bad bytes outnumber its whole c
 
 test "a date long ago or far ahead is saved and shown" with scenarios {
   year = each(1900, 1969, 2038, 9999)
-  with_tool(() => {
+  with_mailboxes(inbox_and_old, () => {
     write_file("inbox", "From a@b\nDate: 30 Dec {year} 23:59 -0100\n\nfox\n")
     expect run_command("search fox inbox") == CommandResult {
       stdout: "inbox\t1\t{year}-12-31 00:59\t\t\n",
@@ -172,7 +161,7 @@ test "a date long ago or far ahead is saved and shown" with scenarios {
 }
 
 test "a search never answers from a missing, stale or damaged index" with scenarios {
-  with_tool(() => {
+  with_mailboxes(inbox_and_old, () => {
     expect run_command("search noon inbox")
       == CommandResult { stdout: lunch_line, stderr: "mailindex: inbox: built the index\n" }
 
@@ -189,7 +178,7 @@ test "a search never answers from a missing, stale or damaged index" with scenar
 }
 
 test "a bad query or mailbox isn't mistaken for no match" with scenarios {
-  with_tool(() => {
+  with_mailboxes(inbox_and_old, () => {
     expect run_command("search '(fox' inbox") == refused("can't read the query: a ( has no )")
     expect run_command("search fox gone") == refused("gone: no such file or folder")
   })
@@ -208,7 +197,7 @@ test "curly quotes make a phrase, except inside straight ones" with scenarios {
   lines = [(2, "Red fox"), (3, "Lunch"), (4, "Supper")].map(
     ((number, subject)) => "box\t{number}\t2024-03-05 10:00\t{ann}\t{subject}\n"
   )
-  with_tool(() => {
+  with_mailboxes(inbox_and_old, () => {
     write_file("box", mail_from_ann)
     _ = run_command("index box")
     expect run_command("search 'subject:“red fox” or „green tea“' box") == printed(lines.join(""))
@@ -217,7 +206,7 @@ test "curly quotes make a phrase, except inside straight ones" with scenarios {
 }
 
 test "another program's not or wildcard is refused, and nothing is listed" with scenarios {
-  with_tool(() => {
+  with_mailboxes(inbox_and_old, () => {
     write_file("box", mail_from_ann)
     expect run_command("search '!fox' box")
       == refused(`can't read the query: write "not" in place of the ! in !fox`)
@@ -228,14 +217,14 @@ test "another program's not or wildcard is refused, and nothing is listed" with 
 }
 
 test "a pasted dash is refused as a typed one is" with scenarios {
-  with_tool(() => {
+  with_mailboxes(inbox_and_old, () => {
     expect run_command("search 'red –fox' inbox")
       == refused(`can't read the query: write "not" in place of the dash in –fox`)
   })
 }
 
 test "appended mail is added to the index" with scenarios {
-  with_tool(() => {
+  with_mailboxes(inbox_and_old, () => {
     _ = run_command("index inbox")
     write_file("inbox", inbox + lunch)
     expect run_command("index inbox")
@@ -246,7 +235,7 @@ test "appended mail is added to the index" with scenarios {
 }
 
 test "a message is printed as it's stored, or decoded" with scenarios {
-  with_tool(() => {
+  with_mailboxes(inbox_and_old, () => {
     _ = run_command("index inbox")
     for i, stored in [lunch, reply, invoice] {
       expect run_command("show inbox {i + 1} --raw") == printed(stored)
@@ -262,7 +251,7 @@ test "a message is printed as it's stored, or decoded" with scenarios {
 
 test "a decoded message has no markup or control characters, and names its attachments"
     with scenarios {
-  with_tool(() => {
+  with_mailboxes(inbox_and_old, () => {
     write_file(
       "inbox",
       """
@@ -286,7 +275,7 @@ test "a decoded message has no markup or control characters, and names its attac
 test "a message whose text isn't plain or HTML, or can't be taken apart, is still shown"
     with scenarios {
   kind = each("text/enriched", "multipart/mixed; boundary=lost")
-  with_tool(() => {
+  with_mailboxes(inbox_and_old, () => {
     write_file("inbox", "From a@b\nSubject: Hi\nContent-Type: {kind}\n\nred fox\n")
     expect run_command("show inbox 1").stdout == "Subject: Hi\n\nred fox\n"
   })
@@ -297,7 +286,7 @@ test "a blank plain version doesn't hide the HTML one" with scenarios {
     "Content-Type: text/plain\n\n \n",
     "Content-Type: text/html\n\n<p>The fox is in.</p>",
   ]
-  with_tool(() => {
+  with_mailboxes(inbox_and_old, () => {
     write_file("m", stored_message("ann@a.org", "Offer", multipart("alternative", versions)))
     expect run_command("show m 1").stdout == "Subject: Offer\nFrom: ann@a.org\n\nThe fox is in.\n"
   })
@@ -308,7 +297,7 @@ test "a list's footer doesn't hide an enriched letter" with scenarios {
     "Content-Type: text/enriched\n\nA fox got in.",
     "Content-Type: text/plain\n\nThe hens list",
   ]
-  with_tool(() => {
+  with_mailboxes(inbox_and_old, () => {
     write_file("m", stored_message("ann@a.org", "Hens", multipart("mixed", parts)))
     expect run_command("show m 1").stdout
       == "Subject: Hens\nFrom: ann@a.org\n\nA fox got in.\n\nThe hens list\n"
@@ -316,7 +305,7 @@ test "a list's footer doesn't hide an enriched letter" with scenarios {
 }
 
 test "a message keeps its header after a quoted copy of its separator line" with scenarios {
-  with_tool(() => {
+  with_mailboxes(inbox_and_old, () => {
     (separator, some(rest)) = invoice.cut('\n') else panic("it has several lines")
     write_file("inbox", "{lunch}{reply}{separator}\n>>{separator}\n{rest}")
     expect run_command("search 'subject:invoice soups' inbox").stdout == invoice_line
@@ -348,7 +337,7 @@ const tea = """
   """
 
 test "a sentence that begins with From doesn't cut a message in two" with scenarios {
-  with_tool(() => {
+  with_mailboxes(inbox_and_old, () => {
     write_file("box", hours + tea)
     expect run_command("search 'from:ann fox' box").stdout
       == "box\t1\t2024-03-05 10:00\tAnn <ann@a.org>\tHours\n"
@@ -362,7 +351,7 @@ test "a sentence that begins with From doesn't cut a message in two" with scenar
 
 test "a separator is the first, or has a time with seconds, or has a header after it"
     with scenarios {
-  with_tool(() => {
+  with_mailboxes(inbox_and_old, () => {
     write_file(
       "box",
       """
@@ -396,7 +385,7 @@ test "a separator is the first, or has a time with seconds, or has a header afte
 }
 
 test "a sentence that begins with From is kept as the first line of a message" with scenarios {
-  with_tool(() => {
+  with_mailboxes(inbox_and_old, () => {
     write_file("box", "From a@b\nFrom 9:00 to 17:00 in 2024\nthe fox is in\n")
     expect run_command("search '\"2024 the fox\"' box").stdout == "box\t1\t-\t\t\n"
     expect run_command("show box 1") == printed("\nFrom 9:00 to 17:00 in 2024\nthe fox is in\n")
@@ -404,7 +393,7 @@ test "a sentence that begins with From is kept as the first line of a message" w
 }
 
 test "a number from before the mailbox changed isn't trusted" with scenarios {
-  with_tool(() => {
+  with_mailboxes(inbox_and_old, () => {
     _ = run_command("index inbox")
     write_file("inbox", reply + invoice)
     expect run_command("show inbox 2 --raw")
@@ -429,7 +418,7 @@ const list_all = "search 'not nothing' inbox"
 
 test "a kill, a power loss or a failing disk never changes what's found" with scenarios {
   history = each(History.all)
-  with_tool(() => {
+  with_mailboxes(inbox_and_old, () => {
     prepare(history)
     check_all_or_nothing("index inbox", reads: [list_all, "search fox inbox"])
   })
@@ -438,7 +427,7 @@ test "a kill, a power loss or a failing disk never changes what's found" with sc
 test "two commands at once act as if one ran after the other" with scenarios {
   history = each(History.all)
   second = each("index inbox", "show inbox 2")
-  with_tool(() => {
+  with_mailboxes(inbox_and_old, () => {
     prepare(history)
     check_concurrent("search fox inbox", second, reads: [list_all])
   })
@@ -463,7 +452,7 @@ fn run_while_changing(command: Str, operation: Int, contents: Str) -> CommandRes
 
 test "mail that arrives during a search is found then, or else the next time" with scenarios {
   operation = each(1..=last_operation)
-  with_tool(() => {
+  with_mailboxes(inbox_and_old, () => {
     _ = run_command("index inbox")
     write_file("inbox", inbox + reply)
     both = lunch_line + lunch_line.replace("\t1\t", "\t5\t")
@@ -476,7 +465,7 @@ test "mail that arrives during a search is found then, or else the next time" wi
 test "a mailbox that's rewritten during a search doesn't mix old mail with new" with scenarios {
   operation = each(1..=last_operation)
   age = each(0s, 1m)  // An older mailbox's times are trusted, and a newer one's aren't.
-  with_tool(() => {
+  with_mailboxes(inbox_and_old, () => {
     _ = run_command("index inbox")
     write_file("inbox", inbox + lunch)
     _ = tasks.sleep(age)
@@ -500,7 +489,7 @@ test "an index isn't extended over mail that changed just after it was checked" 
     (lunch, ""),
   )
 
-  with_tool(() => {
+  with_mailboxes(inbox_and_old, () => {
     _ = run_command("index inbox")
     write_file("inbox", inbox + lunch)
     result = run_while_changing("search dear inbox", operation, first + rest)
@@ -543,15 +532,10 @@ table Mail | line: Str {
 
 fn listed(found: [Mail]) -> CommandResult { printed(found.map(each => each.line).join("")) }
 
-fn with_old_and_new(scene: fn()) {
-  scenarios.run(main, autostart: false, files: [("old", old_mail), ("new", new_mail)], () => {
-    _ = run_command("index old new")
-    scene()
-  })
-}
+const old_and_new = Setup { mailboxes: [("old", old_mail), ("new", new_mail)], is_indexed: true }
 
 test "a search finds mail by its date" with scenarios {
-  with_old_and_new(() => {
+  with_mailboxes(old_and_new, () => {
     expect run_command("search date:2024..2024-02-29 old new")
       == listed([:party, :leap, :late, :tie, :soon])
     query = "from:(ann not date:2024) or date:(..2019-06 or 2024-03-01..)"
@@ -562,7 +546,7 @@ test "a search finds mail by its date" with scenarios {
 }
 
 test "a message's day is the local one, and another zone needs no new index" with scenarios {
-  with_old_and_new(() => {
+  with_mailboxes(old_and_new, () => {
     expect run_command("TZ=PST8 search date:2024-03 new") == CommandResult { exit_code: 1 }
     expect run_command("TZ=JST-9 search date:2024-03 new") == printed(
       Mail.late.line.replace("02-29 23:30", "03-01 08:30")
@@ -581,7 +565,7 @@ test "mail is put on its Date's day, whatever its zone" with scenarios {
     ("Wed, 6 Mar 2019 10:00:00 EST", "Known"),
     ("some day in 2019", "Unreadable"),
   ].map(((date, subject)) => stored_message("ann@a.org", subject, "fox", date: date))
-  with_tool(() => {
+  with_mailboxes(inbox_and_old, () => {
     write_file("m", letters.join(""))
     expect run_command("search --sort oldest date:2019 m").stdout.lines() == [
       "m\t2\t2019-03-05 23:30\tann@a.org\tAhead",
@@ -595,7 +579,7 @@ test "mail is put on its Date's day, whatever its zone" with scenarios {
 }
 
 test "a limit gives the first lines of the whole answer" with scenarios {
-  with_old_and_new(() => {
+  with_mailboxes(old_and_new, () => {
     for limit in 1..=10 {
       expect run_command("search --limit {limit} 'not nothing' old new")
         == listed(Mail.all.first_items(limit))
@@ -609,7 +593,7 @@ test "a limit gives the first lines of the whole answer" with scenarios {
 }
 
 test "every mailbox is still checked and indexed once the limit is reached" with scenarios {
-  with_old_and_new(() => {
+  with_mailboxes(old_and_new, () => {
     write_file("new", new_mail + lunch)
     expect run_command("search --limit 1 from:ann old gone new") == CommandResult {
       exit_code: 2,
@@ -638,7 +622,7 @@ test "a bad option is refused before any index is touched" with scenarios {
     "--replace",
     "--replace=yes --save found",
   )
-  with_tool(() => {
+  with_mailboxes(inbox_and_old, () => {
     result = run_command("search {options} fox inbox")
     expect result.exit_code == 2 and result.stdout == "" and result.stderr.contains(options[..6])
     expect index_files().is_empty()
@@ -646,7 +630,7 @@ test "a bad option is refused before any index is touched" with scenarios {
 }
 
 test "a sorted search gives one list, with ties as named and undated mail last" with scenarios {
-  with_old_and_new(() => {
+  with_mailboxes(old_and_new, () => {
     expect run_command("search --sort newest 'not subject:late' old new")
       == listed([:march, :soon, :leap, :tie, :party, :rent, :keys, :draft])
     expect run_command("search --sort oldest 'not subject:late' old new")
@@ -662,7 +646,7 @@ test "a sorted search gives one list, with ties as named and undated mail last" 
 }
 
 test "the order is by instant, even where the clocks go back" with scenarios {
-  with_tool(() => {
+  with_mailboxes(inbox_and_old, () => {
     write_file(
       "box",
       stored_message("", "Later", "fox", date: "3 Nov 2024 01:10 -0800")
@@ -675,19 +659,16 @@ test "the order is by instant, even where the clocks go back" with scenarios {
 
 // Whether new's first index is half built, which shows that new is being searched.
 fn is_indexing_new() -> Bool {
-  names = scenarios.main_host().edit_disk(disk => disk.files.keys())
-  names.any(name => name.contains("new.index/") and name.ends_with(".segment"))
-    and not names.any(name => name.ends_with("new.index/manifest"))
+  names = files_named("new.index/")
+  names.any(name => name.ends_with(".segment"))
+    and not names.any(name => name.ends_with("/manifest"))
 }
 
 // Searches old and then new, and calls `change` while new is being searched. Returns the result,
 // less the line which says that new's index was built.
 fn search_while_old_changes(options: Str, age: Duration, change: concurrent fn()) -> CommandResult {
   for operation in 1..=last_operation {
-    for name in scenarios.main_host().edit_disk(disk => disk.files.keys()) {
-      if name.contains("new.index/") { scenarios.remove_file(name) }
-    }
-
+    for name in files_named("new.index/") { scenarios.remove_file(name) }
     _ = tasks.sleep(age)
     (result, is_changed) = sim.pause_at_file_operation(
       operation,
@@ -719,7 +700,7 @@ test "a mailbox that's rewritten while a later one is searched is left out of th
   )
   age = each(0s, 1m)  // An older mailbox's times are trusted, and a newer one's aren't.
   contents: Text? = each(old_mail.replace("mat", "cat"), old_mail[..100], none)
-  with_old_and_new(() => {
+  with_mailboxes(old_and_new, () => {
     result = search_while_old_changes(options, age, () => {
       if contents is some(text) { write_file("old", text) } else { scenarios.remove_file("old") }
     })
@@ -733,7 +714,7 @@ test "a mailbox that's rewritten while a later one is searched is left out of th
 
 test "a mailbox that only gains mail while a later one is searched is still listed" with scenarios {
   age = each(0s, 1m)
-  with_old_and_new(() => {
+  with_mailboxes(old_and_new, () => {
     deliver = old_mail + lunch
     expect search_while_old_changes("--sort oldest from:ann", age, () => write_file("old", deliver))
       == listed([:rent, :leap, :tie, :march, :draft])
@@ -742,13 +723,13 @@ test "a mailbox that only gains mail while a later one is searched is still list
 
 test "two sorted searches at once don't wait for each other, whichever mailbox each names first"
     with scenarios {
-  with_old_and_new(() => {
+  with_mailboxes(old_and_new, () => {
     check_concurrent("search --sort newest ann old new", "search --sort oldest ann new old")
   })
 }
 
 test "a count covers all the mailboxes, from the oldest period to none" with scenarios {
-  with_old_and_new(() => {
+  with_mailboxes(old_and_new, () => {
     expect run_command("search --count month 'not party' old new")
       == printed("2019-06\t1\n2023-12\t1\n2024-02\t4\n2024-03\t1\nnone\t1\n")
     expect run_command("TZ=JST-9 search --count day date:2024 old new")
@@ -765,7 +746,7 @@ test "a count covers all the mailboxes, from the oldest period to none" with sce
 }
 
 test "a count is in plain digits" with scenarios {
-  with_tool(() => {
+  with_mailboxes(inbox_and_old, () => {
     write_file("box", "From a@b Tue Mar  5 10:00:00 2024\n\n".repeat(1000))
     expect run_command("search --count year date:2024 box").stdout == "2024\t1000\n"
   })
@@ -799,12 +780,7 @@ const fox_lines = "a\t1\t{red_fox_columns}a\t3\t{hens_columns}b\t1\t{photo_colum
 const fox_mail = red_fox + hens + "\n\n" + photo
 const nothing_saved = "mailindex: nothing was saved in found\n"
 
-fn with_a_and_b(scene: fn()) {
-  scenarios.run(main, autostart: false, files: [("a", mail_in_a), ("b", photo)], () => {
-    _ = run_command("index a b")
-    scene()
-  })
-}
+const a_and_b = Setup { mailboxes: [("a", mail_in_a), ("b", photo)], is_indexed: true }
 
 // A save makes its file in one way with --replace, and in another without.
 table Target | before: Str? | options: Str {
@@ -823,18 +799,13 @@ fn Target.prepare(self) {
 
 // Whether found is as it was prepared, with no unfinished copy beside it.
 fn Target.is_untouched(self) -> Bool {
-  read_file("found") == @before and files_named_found().size == if @before is none { 0 } else { 1 }
-}
-
-// This includes an index of the saved file, and any unfinished copy of it.
-fn files_named_found() -> List<Text> {
-  scenarios.main_host().edit_disk(disk => disk.files.keys()).filter(name => name.contains("found"))
+  read_file("found") == @before and files_named("found").size == if @before is none { 0 } else { 1 }
 }
 
 test "a search saves the messages that it lists, as a mailbox" with scenarios {
-  with_a_and_b(() => {
+  with_mailboxes(a_and_b, () => {
     expect run_command("search --save found fox a b") == printed(fox_lines)
-    expect read_file("found") == fox_mail and files_named_found().size == 1
+    expect read_file("found") == fox_mail and files_named("found").size == 1
     expect run_command("search 'not zebra' found").stdout
       == "found\t1\t{red_fox_columns}found\t2\t{hens_columns}found\t3\t{photo_columns}"
     expect run_command("show --raw found 2") == printed(hens + "\n\n")
@@ -842,7 +813,7 @@ test "a search saves the messages that it lists, as a mailbox" with scenarios {
 }
 
 test "saving follows the order and the limit, and replaces what was saved before" with scenarios {
-  with_a_and_b(() => {
+  with_mailboxes(a_and_b, () => {
     write_file("found", earlier)
     _ = run_command("index found")
     expect run_command("search --sort newest --limit 2 --save found --replace fox a b")
@@ -867,7 +838,7 @@ fn already_there(name: Str) -> Text {
 }
 
 test "forgetting FILE doesn't lose the first mailbox" with scenarios {
-  with_tool(() => {
+  with_mailboxes(inbox_and_old, () => {
     write_file("mail/2023", earlier)
     write_file("mail/2024", red_fox + at_four)
     expect run_command("search fox --save mail/2023 mail/2024")
@@ -881,7 +852,7 @@ test "a file that's there is refused before any index is touched, even if it's e
   before = each(earlier, "")
   arguments =
     each("fox inbox", "--sort newest --limit 2 fox inbox", "zebra inbox", "fox gone inbox")
-  with_tool(() => {
+  with_mailboxes(inbox_and_old, () => {
     write_file("found", before)
     expect run_command("search --save found {arguments}")
       == CommandResult { exit_code: 2, stderr: already_there("found") }
@@ -892,7 +863,7 @@ test "a file that's there is refused before any index is touched, even if it's e
 }
 
 test "a file that appears at any point before the mail is in place is kept" with scenarios {
-  with_a_and_b(() => {
+  with_mailboxes(a_and_b, () => {
     var late_refusals = 0
     for operation in 1..1000 {
       Target.new.prepare()
@@ -912,7 +883,7 @@ test "a file that appears at any point before the mail is in place is kept" with
         break
       }
 
-      expect read_file("found") == earlier and files_named_found().size == 1
+      expect read_file("found") == earlier and files_named("found").size == 1
       is_late = result.stdout == fox_lines
       if is_late { late_refusals += 1 }
       expect result == CommandResult {
@@ -929,7 +900,7 @@ test "a file that appears at any point before the mail is in place is kept" with
 test "with no match, or if a mailbox fails, nothing is saved" with scenarios {
   target = each(Target.all)
   options = each("", "--sort newest", "--limit 1")
-  with_a_and_b(() => {
+  with_mailboxes(a_and_b, () => {
     target.prepare()
     expect run_command("search {options} {target.options} zebra a b")
       == CommandResult { exit_code: 1 }
@@ -950,7 +921,7 @@ test "a file that can't be saved is named" with scenarios {
     ("gone/found", "--replace", "no such file or folder"),
     ("a.index", "--replace", "it's a folder"),
   )
-  with_a_and_b(() => {
+  with_mailboxes(a_and_b, () => {
     expect run_command("search --save {target} {option} fox a b") == CommandResult {
       exit_code: 2,
       stdout: fox_lines,
@@ -963,7 +934,7 @@ test "mail is never saved over a mailbox that's being searched" with scenarios {
   target = each("a", "./a", "b.index/../a")
   query = each("fox", "photo", "zebra")
   option = each("", "--replace")
-  with_a_and_b(() => {
+  with_mailboxes(a_and_b, () => {
     expect run_command("search --save {target} {option} {query} b a")
       == refused("{target}: it's one of the mailboxes, so mail can't be saved in it")
     expect read_file("a") == mail_in_a
@@ -973,7 +944,7 @@ test "mail is never saved over a mailbox that's being searched" with scenarios {
 test "nothing is saved once the pipe is closed" with scenarios {
   target = each(Target.all)
   options = each("", "--sort newest")
-  with_a_and_b(() => {
+  with_mailboxes(a_and_b, () => {
     target.prepare()
     search = scenarios.start_command("search {options} {target.options} fox a b")
     search.close_output()
@@ -986,7 +957,7 @@ test "nothing is saved once the pipe is closed" with scenarios {
 // with the file already replaced. The next test does that.
 test "a kill or a power loss never leaves mail half saved" with scenarios {
   target = each(Target.all)
-  with_a_and_b(() => {
+  with_mailboxes(a_and_b, () => {
     target.prepare()
     check_all_or_nothing("search {target.options} fox a b", except: [:error])
   })
@@ -994,7 +965,7 @@ test "a kill or a power loss never leaves mail half saved" with scenarios {
 
 test "whichever call to the disk fails, the exit code says whether mail was saved" with scenarios {
   target = each(Target.new, :replaced)
-  with_a_and_b(() => {
+  with_mailboxes(a_and_b, () => {
     var warnings = 0
     for call in 0..1000 {
       target.prepare()
@@ -1025,7 +996,7 @@ test "whichever call to the disk fails, the exit code says whether mail was save
 test "a full disk leaves the file as it was, and no part of the new one" with scenarios {
   target = each(Target.all)
   room = each(0, 1, fox_mail.size - 1)
-  with_a_and_b(() => {
+  with_mailboxes(a_and_b, () => {
     target.prepare()
     scenarios.main_host().edit_disk(disk => { disk.free_bytes = room })
     expect run_command("search {target.options} fox a b") == CommandResult {
@@ -1039,7 +1010,7 @@ test "a full disk leaves the file as it was, and no part of the new one" with sc
 }
 
 test "two searches that save in one file leave all the mail of one of them" with scenarios {
-  with_a_and_b(() => {
+  with_mailboxes(a_and_b, () => {
     save = "search --save found --replace"
     check_concurrent("{save} fox a b", "{save} 'not hens' b a")
   })
@@ -1047,7 +1018,7 @@ test "two searches that save in one file leave all the mail of one of them" with
 
 test "of two searches that save in one new file, just one succeeds, and its mail is kept"
     with scenarios {
-  with_a_and_b(() => {
+  with_mailboxes(a_and_b, () => {
     for operation in 1..1000 {
       Target.new.prepare()
       (first, other) = sim.pause_at_file_operation(
@@ -1061,7 +1032,7 @@ test "of two searches that save in one new file, just one succeeds, and its mail
       expect [first.exit_code, second.exit_code].sorted() == [0, 2]
       expect read_file("found")
         == if first.exit_code == 0 { red_fox + hens + "\n\n" } else { photo }
-      expect files_named_found().size == 1
+      expect files_named("found").size == 1
     }
 
     panic("the search ends")
@@ -1098,7 +1069,7 @@ test "if a mailbox is rewritten at any point, what's saved is what was listed, o
   // In the first, the messages keep their offsets, so only the fingerprint can tell.
   after: Text = each(mail_in_a.replace("Hens", "Pigs"), red_fox)
   target = each(Target.new, :replaced)
-  with_a_and_b(() => {
+  with_mailboxes(a_and_b, () => {
     try_again = "mailindex: a: the mailbox was rewritten while it was being read, so try again\n"
     var is_caught_after_listing = false
     save_while_a_changes(
@@ -1127,7 +1098,7 @@ test "if a mailbox is rewritten at any point, what's saved is what was listed, o
 
 test "mail that's delivered at any point doesn't stop a save" with scenarios {
   target = each(Target.new, :replaced)
-  with_a_and_b(() => {
+  with_mailboxes(a_and_b, () => {
     deliver = mail_in_a + "\n\n" + at_four
     save_while_a_changes(
       target,
