@@ -1,12 +1,11 @@
 // These tests run the real main on a simulated machine.
-import sim
 import tasks
 import server/scenarios {
   check_all_or_nothing, check_concurrent, CommandResult, read_file, read_file_bytes, run_command,
   write_file,
 }
 import ./sample_mail { multipart, stored_message }
-import ./scene { files_named, printed, refused, Setup, with_mailboxes }
+import ./scene { at_every_pause, files_named, printed, refused, Setup, with_mailboxes }
 
 const lunch = """
   From ann@a.org Tue Mar  5 10:00:00 2024
@@ -433,39 +432,20 @@ test "two commands at once act as if one ran after the other" with scenarios {
   })
 }
 
-const last_operation = 80
-
-// Runs a command, and replaces the mailbox in place just before its nth file operation, or
-// afterward if it has fewer.
-fn run_while_changing(command: Str, operation: Int, contents: Str) -> CommandResult {
-  (result, change) = sim.pause_at_file_operation(
-    operation,
-    1m,
-    () => run_command(command),
-    _ => write_file("inbox", contents),
-  )
-
-  if operation == last_operation { expect change is none }  // So no operation was left out.
-  if change is none { write_file("inbox", contents) }
-  result
-}
-
 test "mail that arrives during a search is found then, or else the next time" with scenarios {
-  operation = each(1..=last_operation)
-  with_mailboxes(inbox_and_old, () => {
+  at_every_pause(inbox_and_old, (edit pause) => {
     _ = run_command("index inbox")
     write_file("inbox", inbox + reply)
     both = lunch_line + lunch_line.replace("\t1\t", "\t5\t")
-    result = run_while_changing("search noon inbox", operation, inbox + reply + lunch)
+    (result, _) = pause.run("search noon inbox", () => write_file("inbox", inbox + reply + lunch))
     expect result.exit_code == 0 and [lunch_line, both].has(result.stdout)
     expect run_command("search noon inbox").stdout == both
   })
 }
 
 test "a mailbox that's rewritten during a search doesn't mix old mail with new" with scenarios {
-  operation = each(1..=last_operation)
   age = each(0s, 1m)  // An older mailbox's times are trusted, and a newer one's aren't.
-  with_mailboxes(inbox_and_old, () => {
+  at_every_pause(inbox_and_old, (edit pause) => {
     _ = run_command("index inbox")
     write_file("inbox", inbox + lunch)
     _ = tasks.sleep(age)
@@ -473,7 +453,7 @@ test "a mailbox that's rewritten during a search doesn't mix old mail with new" 
     // The messages keep their offsets, so only the fingerprint can tell.
     after = (inbox + lunch).replace("noon", "nine") + "\n"
     both = lunch_line + lunch_line.replace("\t1\t", "\t4\t")
-    result = run_while_changing("search nine inbox", operation, after)
+    (result, _) = pause.run("search nine inbox", () => write_file("inbox", after))
     try_again = refused("inbox: the mailbox was rewritten while it was being read, so try again")
     expect result == try_again or [(1, ""), (0, both)].has((result.exit_code, result.stdout))
     expect run_command("search nine inbox").stdout == both
@@ -482,17 +462,16 @@ test "a mailbox that's rewritten during a search doesn't mix old mail with new" 
 
 // Extending reads the last two messages again, after the fingerprint has vouched for them.
 test "an index isn't extended over mail that changed just after it was checked" with scenarios {
-  operation = each(1..=last_operation)
   (first, rest) = each(
     (lunch + "\n", reply + invoice + lunch),  // The first message gains a blank line.
     (lunch, reply.replace("fine", "dear") + invoice + lunch),
     (lunch, ""),
   )
 
-  with_mailboxes(inbox_and_old, () => {
+  at_every_pause(inbox_and_old, (edit pause) => {
     _ = run_command("index inbox")
     write_file("inbox", inbox + lunch)
-    result = run_while_changing("search dear inbox", operation, first + rest)
+    (result, _) = pause.run("search dear inbox", () => write_file("inbox", first + rest))
     if result.stderr.contains("added the new mail") { expect result.stdout == "" }
 
     _ = run_command("index inbox")
@@ -664,30 +643,33 @@ fn is_indexing_new() -> Bool {
     and not names.any(name => name.ends_with("/manifest"))
 }
 
-// Searches old and then new, and calls `change` while new is being searched. Returns the result,
-// less the line which says that new's index was built.
-fn search_while_old_changes(options: Str, age: Duration, change: concurrent fn()) -> CommandResult {
-  for operation in 1..=last_operation {
-    for name in files_named("new.index/") { scenarios.remove_file(name) }
+// Searches old and then new, with `change` at each point where new's index is half built. Gives
+// `check` each result, less the line which says that it was built.
+fn search_while_old_changes(
+  options: Str,
+  age: Duration,
+  change: concurrent fn(),
+  check: fn(CommandResult),
+) {
+  var changes = 0
+  at_every_pause(Setup { ..old_and_new, is_indexed: false }, (edit pause) => {
+    _ = run_command("index old")
     _ = tasks.sleep(age)
-    (result, is_changed) = sim.pause_at_file_operation(
-      operation,
-      1m,
-      () => run_command("search {options} old new"),
-      _ => {
-        if not is_indexing_new() { return false }
-        change()
-        true
-      },
-    )
+    (result, is_changed) = pause.run("search {options} old new", () => {
+      if not is_indexing_new() { return false }
+      change()
+      true
+    })
 
-    if is_changed == true {
-      stderr = result.stderr.replace("mailindex: new: built the index\n", "")
-      return CommandResult { ..result, stderr }
-    }
-  }
+    if not is_changed { return }
+    changes += 1
+    check(CommandResult {
+      ..result,
+      stderr: result.stderr.replace("mailindex: new: built the index\n", ""),
+    })
+  })
 
-  panic("the search reaches new")
+  expect changes > 0
 }
 
 test "a mailbox that's rewritten while a later one is searched is left out of the whole answer"
@@ -700,25 +682,31 @@ test "a mailbox that's rewritten while a later one is searched is left out of th
   )
   age = each(0s, 1m)  // An older mailbox's times are trusted, and a newer one's aren't.
   contents: Text? = each(old_mail.replace("mat", "cat"), old_mail[..100], none)
-  with_mailboxes(old_and_new, () => {
-    result = search_while_old_changes(options, age, () => {
+  search_while_old_changes(
+    options,
+    age,
+    change: () => {
       if contents is some(text) { write_file("old", text) } else { scenarios.remove_file("old") }
-    })
-
-    expect result == CommandResult {
-      ..refused("old: the mailbox was rewritten while it was being read, so try again"),
-      stdout: run_command("search {options} new").stdout,
-    }
-  })
+    },
+    check: result => {
+      expect result == CommandResult {
+        ..refused("old: the mailbox was rewritten while it was being read, so try again"),
+        stdout: run_command("search {options} new").stdout,
+      }
+    },
+  )
 }
 
 test "a mailbox that only gains mail while a later one is searched is still listed" with scenarios {
   age = each(0s, 1m)
-  with_mailboxes(old_and_new, () => {
-    deliver = old_mail + lunch
-    expect search_while_old_changes("--sort oldest from:ann", age, () => write_file("old", deliver))
-      == listed([:rent, :leap, :tie, :march, :draft])
-  })
+  search_while_old_changes(
+    "--sort oldest from:ann",
+    age,
+    change: () => write_file("old", old_mail + lunch),
+    check: result => {
+      expect result == listed([:rent, :leap, :tie, :march, :draft])
+    },
+  )
 }
 
 test "two sorted searches at once don't wait for each other, whichever mailbox each names first"
@@ -790,11 +778,7 @@ table Target | before: Str? | options: Str {
 }
 
 fn Target.prepare(self) {
-  if @before is some(text) {
-    write_file("found", text)
-  } else if read_file("found") is not none {
-    scenarios.remove_file("found")
-  }
+  if @before is some(text) { write_file("found", text) } else { scenarios.remove_file("found") }
 }
 
 // Whether found is as it was prepared, with no unfinished copy beside it.
@@ -863,38 +847,30 @@ test "a file that's there is refused before any index is touched, even if it's e
 }
 
 test "a file that appears at any point before the mail is in place is kept" with scenarios {
-  with_mailboxes(a_and_b, () => {
-    var late_refusals = 0
-    for operation in 1..1000 {
-      Target.new.prepare()
-      (result, appeared) = sim.pause_at_file_operation(
-        operation,
-        1m,
-        () => run_command("search --save found fox a b"),
-        _ => {
-          if read_file("found") is not none { return false }
-          write_file("found", earlier)
-          true
-        },
-      )
+  var late_refusals = 0
+  at_every_pause(a_and_b, (edit pause) => {
+    (result, appeared) = pause.run("search --save found fox a b", () => {
+      if read_file("found") is not none { return false }
+      write_file("found", earlier)
+      true
+    })
 
-      if appeared != true {
-        expect result == printed(fox_lines) and read_file("found") == fox_mail
-        break
-      }
-
-      expect read_file("found") == earlier and files_named("found").size == 1
-      is_late = result.stdout == fox_lines
-      if is_late { late_refusals += 1 }
-      expect result == CommandResult {
-        exit_code: 2,
-        stdout: if is_late { fox_lines } else { "" },
-        stderr: already_there("found") + if is_late { nothing_saved } else { "" },
-      }
+    if not appeared {
+      expect result == printed(fox_lines) and read_file("found") == fox_mail
+      return
     }
 
-    expect late_refusals > 0 and read_file("found") == fox_mail
+    expect read_file("found") == earlier and files_named("found").size == 1
+    is_late = result.stdout == fox_lines
+    if is_late { late_refusals += 1 }
+    expect result == CommandResult {
+      exit_code: 2,
+      stdout: if is_late { fox_lines } else { "" },
+      stderr: already_there("found") + if is_late { nothing_saved } else { "" },
+    }
   })
+
+  expect late_refusals > 0
 }
 
 test "with no match, or if a mailbox fails, nothing is saved" with scenarios {
@@ -1018,48 +994,13 @@ test "two searches that save in one file leave all the mail of one of them" with
 
 test "of two searches that save in one new file, just one succeeds, and its mail is kept"
     with scenarios {
-  with_mailboxes(a_and_b, () => {
-    for operation in 1..1000 {
-      Target.new.prepare()
-      (first, other) = sim.pause_at_file_operation(
-        operation,
-        1m,
-        () => run_command("search --save found fox a"),
-        _ => run_command("search --save found fox b"),
-      )
-
-      second = other else return
-      expect [first.exit_code, second.exit_code].sorted() == [0, 2]
-      expect read_file("found")
-        == if first.exit_code == 0 { red_fox + hens + "\n\n" } else { photo }
-      expect files_named("found").size == 1
-    }
-
-    panic("the search ends")
+  at_every_pause(a_and_b, (edit pause) => {
+    (first, second) =
+      pause.run("search --save found fox a", () => run_command("search --save found fox b"))
+    expect [first.exit_code, second.exit_code].sorted() == [0, 2]
+    expect read_file("found") == if first.exit_code == 0 { red_fox + hens + "\n\n" } else { photo }
+    expect files_named("found").size == 1
   })
-}
-
-// Runs a search for fox once for each of its file operations, calls `change` just before that one,
-// and passes the result to `check`. Each run begins with the usual a, and a fresh `target`.
-fn save_while_a_changes(
-  target: Target,
-  age: Duration,
-  change: concurrent fn(),
-  check: fn(CommandResult),
-) {
-  search = "search {target.options} fox a b"
-  for operation in 1..1000 {
-    write_file("a", mail_in_a)
-    target.prepare()
-    _ = run_command("index a")
-    _ = tasks.sleep(age)
-    (result, changed) =
-      sim.pause_at_file_operation(operation, 1m, () => run_command(search), _ => change())
-    if changed is none { return }
-    check(result)
-  }
-
-  panic("the search ends")
 }
 
 test "if a mailbox is rewritten at any point, what's saved is what was listed, or nothing"
@@ -1069,45 +1010,37 @@ test "if a mailbox is rewritten at any point, what's saved is what was listed, o
   // In the first, the messages keep their offsets, so only the fingerprint can tell.
   after: Text = each(mail_in_a.replace("Hens", "Pigs"), red_fox)
   target = each(Target.new, :replaced)
-  with_mailboxes(a_and_b, () => {
-    try_again = "mailindex: a: the mailbox was rewritten while it was being read, so try again\n"
-    var is_caught_after_listing = false
-    save_while_a_changes(
-      target,
-      age,
-      () => write_file("a", after),
-      result => {
-        if result.exit_code != 0 {
-          expect result.exit_code == 2 and result.stderr == try_again + nothing_saved
-          expect target.is_untouched()
-          if result.stdout == fox_lines { is_caught_after_listing = true }
-        } else if result.stdout == fox_lines {
-          expect read_file("found") == fox_mail
-        } else if result.stdout == fox_lines.replace("Hens", "Pigs") {
-          expect read_file("found") == fox_mail.replace("Hens", "Pigs")
-        } else {
-          expect result.stdout == "a\t1\t{red_fox_columns}b\t1\t{photo_columns}"
-          expect read_file("found") == red_fox + photo
-        }
-      },
-    )
-
-    expect is_caught_after_listing
+  try_again = "mailindex: a: the mailbox was rewritten while it was being read, so try again\n"
+  var is_caught_after_listing = false
+  at_every_pause(a_and_b, (edit pause) => {
+    target.prepare()
+    _ = tasks.sleep(age)
+    (result, _) = pause.run("search {target.options} fox a b", () => write_file("a", after))
+    if result.exit_code != 0 {
+      expect result.exit_code == 2 and result.stderr == try_again + nothing_saved
+      expect target.is_untouched()
+      if result.stdout == fox_lines { is_caught_after_listing = true }
+    } else if result.stdout == fox_lines {
+      expect read_file("found") == fox_mail
+    } else if result.stdout == fox_lines.replace("Hens", "Pigs") {
+      expect read_file("found") == fox_mail.replace("Hens", "Pigs")
+    } else {
+      expect result.stdout == "a\t1\t{red_fox_columns}b\t1\t{photo_columns}"
+      expect read_file("found") == red_fox + photo
+    }
   })
+
+  expect is_caught_after_listing
 }
 
 test "mail that's delivered at any point doesn't stop a save" with scenarios {
   target = each(Target.new, :replaced)
-  with_mailboxes(a_and_b, () => {
-    deliver = mail_in_a + "\n\n" + at_four
-    save_while_a_changes(
-      target,
-      1m,
-      () => write_file("a", deliver),
-      result => {
-        expect result.exit_code == 0 and result.stdout == fox_lines
-        expect read_file("found") == fox_mail
-      },
-    )
+  delivered = mail_in_a + "\n\n" + at_four
+  at_every_pause(a_and_b, (edit pause) => {
+    target.prepare()
+    _ = tasks.sleep(1m)
+    (result, _) = pause.run("search {target.options} fox a b", () => write_file("a", delivered))
+    expect result.exit_code == 0 and result.stdout == fox_lines
+    expect read_file("found") == fox_mail
   })
 }
