@@ -95,6 +95,24 @@ test "what isn't a mailbox is reported, and the others are still indexed" with s
   })
 }
 
+test "each mailbox's index is built, extended, kept or rebuilt by itself" with scenarios {
+  with_mailboxes(Setup { mailboxes: [("inbox", lunch + reply), ("empty", "")] }, () => {
+    expect run_command("index inbox inbox.index empty")
+      == printed("inbox: built the index (2 messages)\nempty: built the index (0 messages)\n")
+
+    write_file("inbox", inbox)
+    expect run_command("index inbox gone empty") == CommandResult {
+      ..refused("gone: no such file or folder"),
+      stdout: "inbox: added the new mail to the index (3 messages)\n"
+        + "empty: the index is up to date (0 messages)\n",
+    }
+
+    write_file("inbox", reply + invoice)
+    expect run_command("show inbox 2")
+      == refused("inbox: the mailbox has changed, and its numbers may have too, so search again")
+  })
+}
+
 const lunch_line = "inbox\t1\t2024-03-05 09:30\tAnn Lee <ann@a.org>\tLunch plans\n"
 const reply_line = "inbox\t2\t2024-03-06 08:00\tbob@b.org\tRe: Lunch plans\n"
 const invoice_line = "inbox\t3\t2024-03-07 09:00\tCafé <shop@c.org>\tInvoice\n"
@@ -125,6 +143,17 @@ test "a subject that's cut in mid-character keeps its other words" with scenario
     write_file("m", concat(["From a@b\nSubject: café th", [u8(0xc3)], "\n\n"]))
     expect run_command("search café m").stdout == "m\t1\t-\t\tcafé th\u{fffd}\n"
     expect run_command("show m 1").stdout.starts_with("Subject: café th\u{fffd}\n")
+  })
+}
+
+test "an encoded subject's charset is only guessed if it names none" with scenarios {
+  subjects = [
+    "=?us-ascii?Q?caf=C3=A9_th=C3?=", "=?unknown-8bit?Q?caf=E9?=", "=?iso-8859-1?Q?caf=C3=A9?=",
+  ]
+  with_mailboxes(inbox_and_old, () => {
+    write_file("m", subjects.map(subject => stored_message("", subject, "x")).join(""))
+    expect run_command("search subject:café m").stdout
+      == "m\t1\t2024-03-05 10:00\t\tcafé th\u{fffd}\nm\t2\t2024-03-05 10:00\t\tcafé\n"
   })
 }
 
@@ -300,6 +329,37 @@ test "a list's footer doesn't hide an enriched letter" with scenarios {
     write_file("m", stored_message("ann@a.org", "Hens", multipart("mixed", parts)))
     expect run_command("show m 1").stdout
       == "Subject: Hens\nFrom: ann@a.org\n\nA fox got in.\n\nThe hens list\n"
+  })
+}
+
+test "an invitation is shown if its other versions are blank" with scenarios {
+  versions = multipart("alternative", [
+    "Content-Type: text/plain\n\n ",
+    "Content-Type: text/html\n\n<p>&nbsp;</p>",
+    "Content-Type: text/calendar\n\nSUMMARY:Fox hunt",
+  ])
+  with_mailboxes(inbox_and_old, () => {
+    write_file("m", stored_message("ann@a.org", "Meeting", versions))
+    expect run_command("show m 1").stdout
+      == "Subject: Meeting\nFrom: ann@a.org\n\nSUMMARY:Fox hunt\n"
+  })
+}
+
+test "attached text and messages are searched, but only named when they're shown" with scenarios {
+  parts = multipart("mixed", [
+    "Content-Type: text/plain\n\nSee the red",
+    "Content-Type: text/csv; name=count.csv\n\nfox,2",
+    "Content-Type: message/rfc822\n\nFrom: eve@d.org\nSubject: Old news\n\nThe gate was open.",
+  ])
+  with_mailboxes(inbox_and_old, () => {
+    write_file("m", stored_message("ann@a.org", "Fwd: hens", parts) + lunch)
+    query = `body:"old news" gate fox not "red fox" not from:eve`
+    expect run_command("search '{query}' m").stdout
+      == "m\t1\t2024-03-05 10:00\tann@a.org\tFwd: hens\n"
+    expect run_command("show m 1") == printed(
+      "Subject: Fwd: hens\nFrom: ann@a.org\nAttachment: count.csv\nAttachment: message/rfc822\n\n"
+        + "See the red\n"
+    )
   })
 }
 
@@ -907,13 +967,13 @@ test "a file that can't be saved is named" with scenarios {
 }
 
 test "mail is never saved over a mailbox that's being searched" with scenarios {
-  target = each("a", "./a", "b.index/../a")
+  target = each("a", "./a", "b.index/../a", "./b")
   query = each("fox", "photo", "zebra")
   option = each("", "--replace")
   with_mailboxes(a_and_b, () => {
     expect run_command("search --save {target} {option} {query} b a")
       == refused("{target}: it's one of the mailboxes, so mail can't be saved in it")
-    expect read_file("a") == mail_in_a
+    expect read_file("a") == mail_in_a and read_file("b") == photo
   })
 }
 
