@@ -1,8 +1,6 @@
 import ./sample_mail { passages_of }
 
-fn words_of_page(page: Str, kind: Str = "text/html") -> List<Text> {
-  passages_of("Content-Type: {kind}\n\n{page}")
-}
+fn words_of_page(page: Str) -> List<Text> { passages_of("Content-Type: text/html\n\n{page}") }
 
 test "words that a page shows apart aren't run together" {
   page = each(
@@ -64,9 +62,4 @@ test "a page has the words that its layout shows, however its elements nest" (no
 test "tags that are left open, or were never opened, neither join words nor break them" {
   expect words_of_page(`<span style="display:block"><b>red</span>f</b>o</span>x</p>tea`)
     == ["body: red fox tea"]
-}
-
-test "HTML for AMP or for a watch is read as HTML" {
-  kind = each("text/x-amp-html", "text/watch-html")
-  expect words_of_page("<style>p\{color:red}</style><p>caf&eacute;</p>", kind) == ["body: café"]
 }

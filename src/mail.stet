@@ -3,8 +3,8 @@ import system
 import extra/mime
 import ./charsets { Label }
 import ./date_header
-import ./html_text
 import ./letter
+import ./part_text
 import ./splitter
 
 // The places that a query can name.
@@ -108,7 +108,7 @@ fn add_text_parts(edit passages: List<Passage>, part: mime.Part, depth: Int) {
     add_attached_message(edit passages, parse(bytes), depth + 1)
   } else if ["text/", "message/", "multipart/"].any(prefix => kind.starts_with(prefix)) {
     // The last two are delivery reports, and parts that were too broken or too deep to take apart.
-    passages.push(Passage { field: :body, text: text_of(part) })
+    passages.push(Passage { field: :body, text: part_text.of(part) })
   }
 }
 
@@ -135,7 +135,7 @@ pub fn readable(bytes: [u8]) -> Readable {
 
   // With no plain or HTML text, whatever other text there is gets printed below.
   has_usual_text = not message.body_parts("text/plain").is_empty()
-  pieces: List<letter.Piece> = if has_usual_text { letter.pieces_of(message, text_of) } else { [] }
+  pieces: List<letter.Piece> = if has_usual_text { letter.pieces_of(message) } else { [] }
   printed = Set.of(pieces.map(piece => piece.start))
   var texts = pieces.map(piece => piece.text)
   for part in message.attachments() {
@@ -145,7 +145,7 @@ pub fn readable(bytes: [u8]) -> Readable {
     // A multipart is only listed here if it was too broken to take apart.
     is_text = kind.starts_with("multipart/") or (kind.starts_with("text/") and not has_usual_text)
     if is_text and name is none {
-      texts.push(text_of(part))
+      texts.push(part_text.of(part))
     } else {
       headers.push(("Attachment", name else kind))
     }
@@ -156,41 +156,4 @@ pub fn readable(bytes: [u8]) -> Readable {
   }
 
   Readable { headers, texts }
-}
-
-fn text_of(part: mime.Part) -> Text {
-  text = charsets.body_text(part)
-  match part.headers.content_type() {
-    "text/html" | "text/x-amp-html" | "text/watch-html" => html_text.text_of(text)
-    "text/plain"
-      if has_parameter(part, "format", "flowed") and has_parameter(part, "delsp", "yes") =>
-        unwrapped(text)
-    else => text
-  }
-}
-
-fn has_parameter(part: mime.Part, name: Str, value: Str) -> Bool {
-  part.headers.param_lossy("Content-Type", name) is some(found)
-    and found.equals_no_case_ascii(value)
-}
-
-// Joins the lines that the sender wrapped by adding a space and a line break, perhaps in the middle
-// of a word (RFC 3676).
-fn unwrapped(flowed: Str) -> Text {
-  var text = "", wrapped_depth: Size? = none
-  for i, line in flowed.lines() {
-    depth = line.bytes.skip(0, ">")
-    content = line[depth..].trim_prefix(" ")
-    is_signature_line = content == "-- "
-    if wrapped_depth != depth or is_signature_line {
-      if i > 0 { text.push('\n') }
-      if depth > 0 { text.add("{line[..depth]} ") }
-    }
-
-    is_wrapped = content.ends_with(" ") and not is_signature_line
-    text.add(if is_wrapped { content.trim_suffix(" ") } else { content })
-    wrapped_depth = if is_wrapped { depth } else { none }
-  }
-
-  text
 }
