@@ -3,8 +3,8 @@ import system
 import extra/mime
 import ./charsets { Label }
 import ./date_header
-import ./letter
 import ./part_text
+import ./shown_text
 import ./splitter
 
 // The places that a query can name.
@@ -121,8 +121,8 @@ fn add_attached_message(edit passages: List<Passage>, attached: mime.Part, depth
   add_text_parts(edit passages, attached, depth)
 }
 
-// Returns a message as a person would read it: its main headers, one version of its text, and the
-// names of its attachments.
+// Returns a message as a person would read it: its main headers, its own text, and the names of its
+// attachments.
 pub fn readable(bytes: [u8]) -> Readable {
   message = parse(bytes)
   label = charsets.first_label(message)
@@ -133,27 +133,7 @@ pub fn readable(bytes: [u8]) -> Readable {
     }
   }
 
-  // With no plain or HTML text, whatever other text there is gets printed below.
-  has_usual_text = not message.body_parts("text/plain").is_empty()
-  pieces: List<letter.Piece> = if has_usual_text { letter.pieces_of(message) } else { [] }
-  printed = Set.of(pieces.map(piece => piece.start))
-  var texts = pieces.map(piece => piece.text)
-  for part in message.attachments() {
-    (name, kind) = (charsets.file_name(part, label), part.headers.content_type())
-    if name is none and printed.has(part.start) { continue }
-
-    // A multipart is only listed here if it was too broken to take apart.
-    is_text = kind.starts_with("multipart/") or (kind.starts_with("text/") and not has_usual_text)
-    if is_text and name is none {
-      texts.push(part_text.of(part))
-    } else {
-      headers.push(("Attachment", name else kind))
-    }
-  }
-
-  if not has_usual_text and not texts.all(text => letter.is_blank(text)) {
-    texts.retain(text => not letter.is_blank(text))
-  }
-
-  Readable { headers, texts }
+  choice = shown_text.choose(message, label)
+  for name in choice.attachments { headers.push(("Attachment", name)) }
+  Readable { headers, texts: choice.texts }
 }

@@ -105,6 +105,14 @@ test "a blank version is passed over for text of any kind" {
   expect readable(multipart("mixed", [own, "\nfooter"])).texts == ["fox", "footer"]
 }
 
+test "with no plain or HTML part, every version that has text is shown" {
+  blank = Version.empty_enriched.source()
+  versions = [Version.enriched.source(), blank, "Content-Type: text/calendar\n\nBEGIN"]
+  expect readable(multipart("alternative", versions))
+    == Readable { headers: [], texts: ["enriched", "BEGIN"] }
+  expect readable(multipart("alternative", [blank, blank])).texts == ["\n", "\n"]
+}
+
 test "a uuencoded file is named, and isn't taken for a version's text" {
   (file, page) = ("begin 644 a.bin\n#86)C\n`\nend", "Content-Type: text/html\n\nfox")
   expect readable(multipart("alternative", ["Content-Type: text/plain\n\n{file}", page]))
