@@ -38,7 +38,8 @@ pub fn body_text(part: mime.Part) -> Text {
   mime.decode_web_page_lossy(bytes, "text/plain; charset=utf-8")
 }
 
-// What a charset's label says. US-ASCII says no more about other bytes than no label does.
+// What a charset's label says. `unnamed` is for a missing label, and for those that say no more
+// about bytes beyond ASCII than that does.
 pub type Label = unnamed | utf8 | other
 
 fn Label.of(name: [u8]) -> Label {
@@ -50,70 +51,115 @@ fn Label.of(name: [u8]) -> Label {
   }
 }
 
-// Returns the first label in a message or a part, leaving out attached messages. The library reads
-// unencoded headers by that one.
-pub fn first_label(part: mime.Part) -> Label? {
-  if part.headers.param_lossy("Content-Type", "charset") is some(name) { return Label.of(name) }
+// The library reads a message's unencoded headers by this label.
+pub fn label_of(message: mime.Part) -> Label { Label.of(first_charset(message) else "") }
+
+// Returns the first `charset` parameter in a message or a part, whatever it says, leaving out
+// attached messages.
+fn first_charset(part: mime.Part) -> Text? {
+  if part.headers.param_lossy("Content-Type", "charset") is some(name) { return name }
   if not part.is_multipart { return none }
 
   for inner in part.parts {
-    if first_label(inner) is some(label) { return label }
+    if first_charset(inner) is some(name) { return name }
   }
 
   none
 }
 
 // `label` is that of the header's message.
-pub fn header_text(value: [u8], label: Label?) -> Text {
-  mime.decode_header_text(mended(value, label) else return mime.decode_header_text(value))
+pub fn header_text(value: [u8], label: Label) -> Text {
+  if needs_mending(value, label) {
+    mime.decode_header_text(mended(value))
+  } else {
+    mime.decode_header_text(value)
+  }
 }
 
-// `label` is that of the part's message.
-pub fn file_name(part: mime.Part, label: Label?) -> Text? {
+// `message_label` only counts if the part has no `charset` parameter of its own.
+pub fn file_name(part: mime.Part, message_label: Label) -> Text? {
+  label = first_charset(part).map(name => Label.of(name)) else message_label
   var header = List<u8>(), is_mended = false
   for name in ["Content-Disposition", "Content-Type"] {
-    value = part.headers.get(name) else continue
+    var value = part.headers.get(name) else continue
 
     // A name in RFC 2231's sections can have one character in two of them.
     if value.lower_ascii().contains("name*") { return part.headers.file_name() }
-    better = mended(value, first_label(part) else label)
-    if better is not none { is_mended = true }
-    header.extend(concat([name, ": ", better else value, "\n"]))
+    if needs_mending(value, label) {
+      value = mended(value)
+      is_mended = true
+    }
+
+    header.extend(concat([name, ": ", value, "\n"]))
   }
 
   if is_mended { mime.Headers.parse(header).file_name() } else { part.headers.file_name() }
 }
 
-// Returns a header's value in a form that the library reads as UTF-8, or none if it needs no help.
-fn mended(value: [u8], label: Label?) -> List<u8>? {
-  if label is some(:other) or (value.is_ascii() and not value.contains("=?")) { return none }
+// Whether a header's value is damaged UTF-8, which the library would take for Windows-1252.
+fn needs_mending(value: [u8], label: Label) -> Bool {
+  if label is :other or (value.is_ascii() and not value.contains("=?")) { return false }
+  is_damaged_utf8(guessed_bytes(value))
+}
 
-  // An encoded word, as in =?us-ascii?Q?text?=, only counts if its charset has to be guessed too.
-  fields = value.split('?').list()
-  var unencoded = List<u8>(), encoded = List<u8>(), rewritten = List<List<u8>>(), at = 0
-  while at < fields.size {
-    unencoded.extend(concat([fields[at], "?"]))
-    rewritten.push(fields[at].utf8_lossy().into_bytes())
-    if fields[at..] is [before, charset, letter, text, after, ..]
-        and before.ends_with("=")
-        and after.starts_with("=")
-        and encoding_for(letter) is some(encoding) {
-      is_guessed = Label.of(charset) is :unnamed
-      if is_guessed { add_decoded(edit encoded, text, encoding) }
-      rewritten.push(concat([
-        if is_guessed { "utf-8".bytes } else { charset },
-        "?",
-        letter,
-        "?",
-        text,
-      ]))
-      at += 3
+// Returns the bytes of a header's value whose charset has to be guessed. The encoded words among
+// them are put together, since a character can be split between two.
+fn guessed_bytes(value: [u8]) -> List<u8> {
+  var unencoded = List<u8>(), decoded = List<u8>()
+  for section in sections_of(value) {
+    match section {
+      :unencoded(bytes) => {
+        unencoded.extend(bytes)
+        unencoded.push('?')
+      }
+      :encoded(word) => if word.is_guessed() { word.decode(edit decoded) }
     }
-
-    at += 1
   }
 
-  if is_damaged_utf8(unencoded + encoded) { rewritten.join("?") } else { none }
+  unencoded + decoded
+}
+
+// Returns a header's value in a form that makes the library read those bytes as UTF-8.
+fn mended(value: [u8]) -> List<u8> {
+  sections = sections_of(value).map(section => match section {
+    :unencoded(bytes) => bytes.utf8_lossy().into_bytes()
+    :encoded(word) => {
+      charset = if word.is_guessed() { "utf-8".bytes } else { word.charset }
+      concat([charset, "?", word.letter, "?", word.text])
+    }
+  })
+
+  sections.join("?")
+}
+
+// A header's value is a list of these, with a question mark between each and the next.
+type Section = unencoded([u8]) | encoded(EncodedWord)
+
+fn sections_of(value: [u8]) -> List<Section> {
+  var sections = List<Section>(), rest = value
+  while rest.cut('?') is (before, some(after)) {
+    sections.push(:unencoded(before))
+    rest = after
+    if before.ends_with("=") and cut_encoded_word(after) is some((word, following)) {
+      sections.push(:encoded(word))
+      rest = following
+    }
+  }
+
+  sections.push(:unencoded(rest))
+  sections
+}
+
+// The inside of an encoded word, which is `us-ascii?Q?text` in =?us-ascii?Q?text?=.
+data EncodedWord { charset: [u8], letter: [u8], encoding: mime.Encoding, text: [u8] }
+
+// Reads the inside of an encoded word, and returns it with what comes after its last question mark.
+fn cut_encoded_word(bytes: [u8]) -> (EncodedWord, [u8])? {
+  (charset, some(after_charset)) = bytes.cut('?') else return none
+  (letter, some(after_letter)) = after_charset.cut('?') else return none
+  (text, some(rest)) = after_letter.cut('?') else return none
+  if not rest.starts_with("=") { return none }
+  (EncodedWord { charset, letter, encoding: try encoding_for(letter), text }, rest)
 }
 
 fn encoding_for(letter: [u8]) -> mime.Encoding? {
@@ -124,8 +170,10 @@ fn encoding_for(letter: [u8]) -> mime.Encoding? {
   }
 }
 
-fn add_decoded(edit bytes: List<u8>, text: [u8], encoding: mime.Encoding) {
-  var decoder = mime.Decoder.new(encoding)
-  decoder.push(text, edit bytes)
+fn EncodedWord.is_guessed(self) -> Bool { Label.of(@charset) is :unnamed }
+
+fn EncodedWord.decode(self, edit bytes: List<u8>) {
+  var decoder = mime.Decoder.new(@encoding)
+  decoder.push(@text, edit bytes)
   decoder.end_lossy(edit bytes)
 }

@@ -1,5 +1,6 @@
 import codec
 import ./mail { decode, Decoded, readable }
+import ./sample_mail { multipart }
 
 // Runs of bytes that keep their meaning side by side, since each bad one begins with a space.
 table Run    | hex: Str   | whole: Int | bad: Int | as_utf8: Str        | as_1252: Str {
@@ -86,6 +87,16 @@ test "a header's charset is guessed by counting, unless its message names anothe
     expect header_texts(value, charset)
       == Set.of([if is_valid { as_utf8(runs) } else { as_1252(runs) }])
   }
+}
+
+test "a message's first charset parameter counts for its headers, even if it names none" {
+  (first, subject) = each(("", "cafц╘ ц"), ("; charset=unknown-8bit", "café \u{fffd}"))
+  parts = multipart("mixed", [
+    "Content-Type: text/plain{first}\n",
+    "Content-Type: text/plain; charset=koi8-r\n",
+  ])
+  expect decode(concat(["Subject: café ", [u8(0xc3)], "\n", parts]), none).summary.subject
+    == subject
 }
 
 fn subject_of(value: [u8]) -> Text { decode(concat(["Subject: ", value]), none).summary.subject }

@@ -35,7 +35,7 @@ const limits = mime.Limits { max_header_bytes: system.no_limit, max_parts: syste
 // `received_at` is the date on the separator line, for a message that has none of its own.
 pub fn decode(bytes: [u8], received_at: Moment?) -> Decoded {
   message = parse(bytes)
-  label = charsets.first_label(message)
+  label = charsets.label_of(message)
   var passages = header_passages(message.headers, label)
   add_text_parts(edit passages, message, 0)
   summary = Summary {
@@ -73,11 +73,11 @@ fn without_separators(bytes: [u8]) -> [u8] {
 }
 
 // Returns the text of the first header of this name, or nothing if there's none.
-fn first_text(headers: mime.Headers, name: Str, label: Label?) -> Text {
+fn first_text(headers: mime.Headers, name: Str, label: Label) -> Text {
   charsets.header_text(headers.get(name) else [], label)
 }
 
-fn header_passages(headers: mime.Headers, label: Label?) -> List<Passage> {
+fn header_passages(headers: mime.Headers, label: Label) -> List<Passage> {
   var passages = List<Passage>()
   for field in Field.all {
     name = field.header else continue
@@ -114,7 +114,7 @@ fn add_text_parts(edit passages: List<Passage>, part: mime.Part, depth: Int) {
 
 // A forwarded message's sender and subject belong to the body of the message that carries it.
 fn add_attached_message(edit passages: List<Passage>, attached: mime.Part, depth: Int) {
-  for passage in header_passages(attached.headers, charsets.first_label(attached)) {
+  for passage in header_passages(attached.headers, charsets.label_of(attached)) {
     passages.push(Passage { ..passage, field: :body })
   }
 
@@ -125,7 +125,7 @@ fn add_attached_message(edit passages: List<Passage>, attached: mime.Part, depth
 // attachments.
 pub fn readable(bytes: [u8]) -> Readable {
   message = parse(bytes)
-  label = charsets.first_label(message)
+  label = charsets.label_of(message)
   var headers = List<(Text, Text)>()
   for name in ["Date"] + Field.all.filter_map(field => field.header) {
     for value in message.headers.get_all(name) {

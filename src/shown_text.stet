@@ -9,7 +9,7 @@ import ./part_text { Format, format_of }
 pub data Choice { texts: List<Text> = [], attachments: List<Text> = [] }
 
 // `label` is the message's own.
-pub fn choose(message: mime.Part, label: Label?) -> Choice {
+pub fn choose(message: mime.Part, label: Label) -> Choice {
   // "text/plain" is only a preference, so this has the HTML parts where there are no plain ones.
   has_plain_or_html = not message.body_parts("text/plain").is_empty()
   if has_plain_or_html { best_version(message, label) } else { every_version(message, label) }
@@ -17,7 +17,7 @@ pub fn choose(message: mime.Part, label: Label?) -> Choice {
 
 // Prints one version of the message's own text, and then any part that was too broken to take
 // apart.
-fn best_version(message: mime.Part, label: Label?) -> Choice {
+fn best_version(message: mime.Part, label: Label) -> Choice {
   others = message.attachments()
   pieces = pieces_in(message, attached_starts(message, others), is_version: false)
   printed = Set.of(pieces.map(piece => piece.start))
@@ -36,7 +36,7 @@ fn best_version(message: mime.Part, label: Label?) -> Choice {
 }
 
 // Prints all the text that has no file name, less what's blank unless all of it is.
-fn every_version(message: mime.Part, label: Label?) -> Choice {
+fn every_version(message: mime.Part, label: Label) -> Choice {
   var choice = Choice {}
   for part in message.attachments() {
     match role_of(part, label) {
@@ -56,7 +56,7 @@ fn every_version(message: mime.Part, label: Label?) -> Choice {
 // What a part is, among those that the library lists as attachments. Only a `file` has a name.
 type Role = file(Text) | text | broken | other
 
-fn role_of(part: mime.Part, label: Label?) -> Role {
+fn role_of(part: mime.Part, label: Label) -> Role {
   if charsets.file_name(part, label) is some(name) { return :file(name) }
 
   // The library only lists a multipart if it couldn't take it apart.
