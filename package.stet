@@ -3,4 +3,4 @@ stet 55 sha384:26ddffcae810c9e652173bd82c143449b901fbec22662ef3d37be99e9c436ea6b
 // An index goes beside a mailbox that may be anywhere, and no narrower line can name that place.
 limits src/main.stet
   may edit anything
-  only src/store may use files except files.read
+  only src/store, src/draft may use files except files.read

@@ -7,6 +7,7 @@ import system
 import zone
 import ./dates
 import ./display
+import ./draft
 import ./index
 import ./listing { Limit, Origin, Row }
 import ./mail
@@ -23,8 +24,8 @@ claim never uses files except [
   store.open,
   io.Folder.save,
   io.Folder.remove,
-  store.save_mail,
-  store.Draft.add,
+  draft.save,
+  draft.Draft.add,
 ]
 
 // A save can only replace a file if the command line has --replace.
@@ -40,8 +41,8 @@ claim before file_changes.with_uncommitted_file_in(_, _, options, _) {
 }
 
 // Mail is only saved once, after a whole answer with no trouble, and never over a mailbox.
-claim before store.save_mail(_, _, _) {
-  not store.save_mail called and last print_answer returned 0 and last is_one_of returned false
+claim before draft.save(_, _, _) {
+  not draft.save called and last print_answer returned 0 and last is_one_of returned false
 }
 
 // Results are only printed by the call that reports a failure, so the exit code can reflect it.

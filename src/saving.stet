@@ -1,10 +1,10 @@
 // Copies the messages that a search listed into an mbox of their own.
 import cli
 import io
+import ./draft { Draft }
 import ./index
 import ./listing { Origin, Row }
 import ./mailbox { Rewritten }
-import ./store { Draft }
 
 const usual_piece_bytes = 256 << 10
 
@@ -44,7 +44,7 @@ pub fn Selection.add(edit self, rows: [Row]) {
 
 // Saves all the messages, or else fails and leaves the file as it was.
 pub fn Selection.save(self, may_replace: Bool) {
-  store.save_mail(@target.path(), may_replace, (edit out) => {
+  draft.save(@target.path(), may_replace, (edit out) => {
     // The file is only put in place if every mailbox passed its check, after all the copying.
     claim before check(_) { Selection.copy_all returned _ }
     claim if succeeds {

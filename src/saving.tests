@@ -5,7 +5,7 @@ with Fs, Disk, FileInfo, FileControl = FakeDisk.new()
 // Copies `message` from between two others, and returns what's written.
 fn copy_of(message: Str, piece_bytes: Size) -> List<u8> {
   Fs.files["box"] = concat(["From a\n\n", message, "From b\n\n"])
-  store.save_mail("found", may_replace: false, (edit out) => {
+  draft.save("found", may_replace: false, (edit out) => {
     copy_message(io.open("box"), 8, 8 + message.size, edit out, piece_bytes)
   })
 
@@ -33,7 +33,7 @@ test "a message gains just the line feeds that end it with an empty line" {
 test "a message that's been cut short isn't copied" {
   Fs.files["box"] = copy "From a@b\n\nfox\n".bytes
   end = each(15, 100)
-  expect store.save_mail("found", may_replace: false, (edit out) => {
+  expect draft.save("found", may_replace: false, (edit out) => {
     copy_message(io.open("box"), 0, end, edit out, 4)
   }) fails Rewritten {}
 }
