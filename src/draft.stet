@@ -3,7 +3,6 @@
 import file_changes { Writer }
 import file_details
 import io
-import system
 
 // Mail that's being saved, which nobody sees until it's complete.
 pub type Draft { writer: Writer, pub readonly bytes: ProofOnly<List<u8>> = proof_only([]) }
@@ -15,9 +14,12 @@ pub fn Draft.add(edit self, bytes: [u8]) {
   @bytes = proof_only(@bytes + bytes)
 }
 
-// Saves all that `fill` writes. If this fails, the file is as it was. A new one is for its owner
-// alone. Unless it `may_replace` one, it fails with `exists` if the name is taken by then.
-pub fn save<E>(path: Path, may_replace: Bool, fill: fn(edit Draft) fails E | io.Error) {
+// The file is in place either way. `unsynced` has the reason why a power cut could still undo that.
+pub type Saved = durable | unsynced(io.Error)
+
+// Saves all that `fill` writes. If this fails, the file is as it was. Unless it `may_replace` one,
+// it fails with `exists` if the name is taken by then.
+pub fn save<E>(path: Path, may_replace: Bool, fill: fn(edit Draft) fails E | io.Error) -> Saved {
   // Just two of these can put a file in place, and main's claims say when each may.
   claim never uses files except [
     files.read,
@@ -29,10 +31,7 @@ pub fn save<E>(path: Path, may_replace: Bool, fill: fn(edit Draft) fails E | io.
     file_changes.Writer.add,
     file_changes.Writer.sync,
     io.sync_parent,
-    system.private_file_modes,
   ]
-
-  system.private_file_modes()
 
   // A durable save can fail after it has replaced the file, so its two syncs are made apart.
   if may_replace {
@@ -41,9 +40,8 @@ pub fn save<E>(path: Path, may_replace: Bool, fill: fn(edit Draft) fails E | io.
     save_new(path, (edit out) => fill_and_sync(edit out, fill))
   }
 
-  io.sync_parent(path) catch e {
-    io.print_error("mailindex: the mail was saved, but a power cut could undo that: {e.unquoted()}")
-  }
+  io.sync_parent(path) catch e { return :unsynced(e) }
+  :durable
 }
 
 fn fill_and_sync<E>(edit out: Writer, fill: fn(edit Draft) fails E | io.Error) {
@@ -58,15 +56,20 @@ fn save_new<E>(path: Path, write: fn(edit Writer) fails E | io.Error) {
   options = file_changes.SaveOptions { overwrite: :nothing }
   file_details.with_parent(path, (folder, name) => {
     file_changes.with_uncommitted_file_in(folder, name, options, pending => {
-      // A Writer needs a File, which would close the pending one unless it were given back.
-      file = io.File.of(pending.file.into_owner(), path.display())
-      file_changes.write_from(file, 0, write) catch e {
-        _ = file.into_handle().into_id()
-        fail e
-      }
-
-      _ = file.into_handle().into_id()
+      lend_as_file(pending, path.display(), file => file_changes.write_from(file, 0, write))
       pending.commit_unsynced()
     })
   })
 }
+
+// A Writer needs a File, and that closes when it's dropped. But the pending file has to stay open
+// for its owner, even if `use` fails.
+fn lend_as_file<E>(pending: file_changes.PendingFile, name: Str, use: fn(io.File) fails E) {
+  file = io.File.of(pending.file.into_owner(), name)
+  var failure: E? = none
+  use(file) catch e { failure = e }
+  drop_without_closing(file)
+  if take failure is some(e) { fail e }
+}
+
+fn drop_without_closing(take file: io.File) { _ = file.into_handle().into_id() }

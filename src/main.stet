@@ -12,6 +12,7 @@ import ./index
 import ./listing { Limit, Origin, Row }
 import ./mail
 import ./mailbox { Rewritten, stamp_of, unpack }
+import ./permissions
 import ./query { Query }
 import ./saving { Outdated, Selection }
 import ./search
@@ -209,12 +210,16 @@ fn refuse_to_replace(target: cli.File) -> u8 {
 fn save(listed: Selection, mailboxes: Mailboxes, may_replace: Bool) -> u8 {
   // This is asked again, since a mailbox may have been made or moved during the search.
   if is_one_of(listed.target, mailboxes) { return refuse_mailbox(listed.target) }
-  listed.save(may_replace) catch failure {
+  saved = listed.save(may_replace) catch failure {
     return match failure {
       Outdated(e) => report("{e.mailbox}: {Rewritten {}}")
       io.Error(e) if e.reason is :exists => refuse_to_replace(listed.target)
       io.Error(e) => report(e.unquoted())
     }
+  }
+
+  if saved is :unsynced(e) {
+    io.print_error("mailindex: the mail was saved, but a power cut could undo that: {e.unquoted()}")
   }
 
   0
@@ -330,6 +335,7 @@ fn show_message(named: cli.File, number: Int, options: Show) {
 }
 
 fn main() -> u8 {
+  permissions.make_private_by_default()
   command = cli.read<Command>("mailindex") catch e { return cli.report(e) }
   match command {
     :index(mailboxes) => for_each_mailbox(mailboxes, index_mailbox)

@@ -1,4 +1,5 @@
 // These tests run the real main on a simulated machine.
+import file_details
 import tasks
 import server/scenarios {
   check_all_or_nothing, check_concurrent, CommandResult, read_file, read_file_bytes, run_command,
@@ -874,6 +875,14 @@ test "saving follows the order and the limit, and replaces what was saved before
         == run_command("search {arguments}")
       expect read_file("found") == saved
     }
+  })
+}
+
+test "new saved mail is for its owner alone" with scenarios {
+  target = each(Target.new, :missing)
+  with_mailboxes(a_and_b, () => {
+    expect run_command("search {target.options} fox a b") == printed(fox_lines)
+    expect file_details.metadata("found", follow: true)?.mode == 0o600
   })
 }
 

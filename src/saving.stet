@@ -43,7 +43,7 @@ pub fn Selection.add(edit self, rows: [Row]) {
 }
 
 // Saves all the messages, or else fails and leaves the file as it was.
-pub fn Selection.save(self, may_replace: Bool) {
+pub fn Selection.save(self, may_replace: Bool) -> draft.Saved {
   draft.save(@target.path(), may_replace, (edit out) => {
     // The file is only put in place if every mailbox passed its check, after all the copying.
     claim before check(_) { Selection.copy_all returned _ }

@@ -5,7 +5,7 @@ with Fs, Disk, FileInfo, FileControl = FakeDisk.new()
 // Copies `message` from between two others, and returns what's written.
 fn copy_of(message: Str, piece_bytes: Size) -> List<u8> {
   Fs.files["box"] = concat(["From a\n\n", message, "From b\n\n"])
-  draft.save("found", may_replace: false, (edit out) => {
+  _ = draft.save("found", may_replace: false, (edit out) => {
     copy_message(io.open("box"), 8, 8 + message.size, edit out, piece_bytes)
   })
 

@@ -7,15 +7,12 @@ import file_trees
 import io
 import xxh
 import ./manifest { Manifest, SavedSegment }
+import ./permissions
 import ./segment { Damaged }
 
 pub const folder_suffix: Literal = ".index"
 const manifest_name = "manifest"
 const segment_suffix = ".segment"
-
-// `draft.save` has the whole program make private files unless it gives a mode. The index's files
-// get the usual one, 666 less the umask, so that their folder alone decides who can read them.
-const usual_mode = 0o666
 
 // Other runs wait for as long as this is kept.
 pub type Store { folder: io.Folder, lock: io.Lock }
@@ -46,7 +43,7 @@ pub fn Store.read_manifest(self) -> Manifest? {
 pub fn Store.save_manifest(self, index: Manifest) {
   proved require index.adds_up()
 
-  @folder.save(manifest_name, index.encode(), mode: usual_mode)
+  @folder.save(manifest_name, index.encode(), mode: permissions.for_index_files)
 }
 
 fn segment_name(checksum: u64) -> Text { checksum.hex(16) + segment_suffix }
@@ -62,7 +59,7 @@ pub fn Store.save_segment(self, encoded: segment.Encoded, edit segments: List<Sa
   }
 
   checksum = xxh.xxh64(encoded.contents)
-  @folder.save(segment_name(checksum), encoded.contents, mode: usual_mode)
+  @folder.save(segment_name(checksum), encoded.contents, mode: permissions.for_index_files)
   mail_bytes = encoded.end - encoded.start
   segments.push(SavedSegment { checksum, mail_bytes, layout: encoded.layout })
 }

@@ -32,7 +32,7 @@ test "only unused segments are removed" {
 }
 
 test "an index's folder is private, and its files have the usual permissions" {
-  system.private_file_modes()
+  permissions.make_private_by_default()
   open("box").save_manifest(index_of([]))
   expect file_details.metadata("box.index", follow: true)?.mode == 0o700
   expect file_details.metadata("box.index/manifest", follow: true)?.mode == 0o644
