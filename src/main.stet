@@ -2,9 +2,9 @@
 import cli
 import file_changes
 import io
-import printf
 import system
 import zone
+import ./command_line { Command, Mailboxes, name_of, Search, Show }
 import ./dates
 import ./display
 import ./draft
@@ -14,6 +14,9 @@ import ./mail
 import ./mailbox { Rewritten, stamp_of, unpack }
 import ./permissions
 import ./query { Query }
+import ./reports {
+  attempt, exit_no_match, exit_trouble, for_each_mailbox, report, report_io, report_update,
+}
 import ./saving { Outdated, Selection }
 import ./search
 import ./store
@@ -49,90 +52,7 @@ claim before draft.save(_, _, _) {
 // Results are only printed by the call that reports a failure, so the exit code can reflect it.
 claim never uses Stdout except [io.write_stdout, cli.read, cli.report]
 
-// The exit codes are grep's.
-const exit_no_match: u8 = 1
-const exit_trouble: u8 = 2
-const exit_closed_pipe: u8 = 141
-
 const results_per_write = 1000
-
-// Searches mbox files, through an index that it keeps beside each one.
-type Command =
-  // build each mailbox's index, or bring it up to date
-  | index(mailboxes: Mailboxes)
-  // list the messages that match, as in 'from:ann "red fox" not (lunch or tea)'
-  | search(query: Text, mailboxes: Mailboxes, Search)
-  // print a message, by its number in a search
-  | show(mailbox: cli.File, number: Int, Show)
-
-data Search {
-  sort: listing.Order?,  // give one list across all the mailboxes, by date
-  limit: Limit?,         // print only the first N lines
-  count: dates.Unit?,    // in place of results, print the number of matches in each period
-  save: cli.File?,       // also save the listed messages in FILE, as an mbox
-  replace: Bool,         // let --save replace a FILE that's there already
-}
-  where count is none or (sort is none and limit is none),
-    "--count can't go with --sort or --limit",
-    count is none or save is none, "--count can't go with --save",
-    save is not none or not replace, "--replace needs --save"
-
-data Show {
-  raw: Bool,  // print its exact bytes, from the separator line on
-}
-
-Command is cli.Cli
-
-Search is cli.Cli {
-  sort as "--sort", limit as "--limit N", count as "--count", save as "--save FILE"
-}
-
-Show is cli.Cli
-
-type Mailboxes = List<cli.File> where it.size > 0
-
-// A pattern such as mail/* names the indexes as well as their mailboxes.
-fn without_indexes(named: Mailboxes) -> List<cli.File> {
-  indexes = Set.of(named.map(mailbox => "{mailbox.text()}{store.folder_suffix}"))
-  named.filter(mailbox => not indexes.has(mailbox.text()))
-}
-
-fn name_of(mailbox: cli.File) -> Text { printf.replace_control_chars(mailbox.text()) }
-
-fn report(message: Str) -> u8 {
-  io.report(exit_trouble, "mailindex: {system.unquoted_line(message)}")
-}
-
-fn report_io(failure: io.Error) -> u8 {
-  if failure.reason is :closed { exit_closed_pipe } else { report(failure.unquoted()) }
-}
-
-fn report_update(name: Str, update: index.Update) {
-  if update is not :kept { io.print_error("mailindex: {name}: {update.description}") }
-}
-
-// Does some work on a mailbox, and reports it if it fails. Returns the exit code.
-fn attempt<E: Shown>(mailbox: cli.File, work: fn() fails io.Error | E) -> u8 {
-  work() catch failure {
-    return match failure {
-      io.Error(e) => report_io(e)
-      else => report("{name_of(mailbox)}: {failure}")
-    }
-  }
-
-  0
-}
-
-// Reports each mailbox that fails, and goes on to the next. Returns the exit code.
-fn for_each_mailbox<E: Shown>(named: Mailboxes, handle: fn(cli.File) fails io.Error | E) -> u8 {
-  var exit_code: u8 = 0
-  for mailbox in without_indexes(named) {
-    exit_code = max(exit_code, attempt(mailbox, () => handle(mailbox)))
-    if exit_code == exit_closed_pipe { break }
-  }
-
-  exit_code
-}
 
 fn index_mailbox(mailbox: cli.File) {
   done = index.with_index(mailbox.path(), use: (fresh, folder, _) => {
