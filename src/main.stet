@@ -4,19 +4,17 @@ import file_changes
 import io
 import system
 import zone
+import ./answer { Question }
 import ./command_line { Command, Mailboxes, name_of, Search, Show }
 import ./dates
 import ./display
 import ./draft
 import ./index
-import ./listing { Limit, Origin, Row }
+import ./listing { Row }
 import ./mail
-import ./mailbox { Rewritten, stamp_of, unpack }
+import ./mailbox { Rewritten, unpack }
 import ./permissions
-import ./query { Query }
-import ./reports {
-  attempt, exit_no_match, exit_trouble, for_each_mailbox, report, report_io, report_update,
-}
+import ./reports { exit_trouble, for_each_mailbox, report, report_update }
 import ./saving { Outdated, Selection }
 import ./search
 import ./store
@@ -46,7 +44,7 @@ claim before file_changes.with_uncommitted_file_in(_, _, options, _) {
 
 // Mail is only saved once, after a whole answer with no trouble, and never over a mailbox.
 claim before draft.save(_, _, _) {
-  not draft.save called and last print_answer returned 0 and last is_one_of returned false
+  not draft.save called and last Question.list returned 0 and last is_one_of returned false
 }
 
 // Results are only printed by the call that reports a failure, so the exit code can reflect it.
@@ -63,54 +61,40 @@ fn index_mailbox(mailbox: cli.File) {
   io.write_stdout("{name_of(mailbox)}: {done}\n")
 }
 
-// What a search found in one mailbox.
-data Found { origin: Origin, hits: List<search.Hit> }
-
-fn Found.check(self) {
-  index.check_unchanged(@origin.file.path(), @origin.indexed, @origin.stamp)
-}
-
-fn Found.rows(self) -> List<Row> { @hits.map(hit => Row { origin: @origin, hit }) }
-
-fn search_mailbox(mailbox: cli.File, place: Size, wanted: Query, local: zone.Zone) -> Found {
-  name = name_of(mailbox)
-  (update, found) = index.with_index(mailbox.path(), use: (fresh, folder, file) => {
-    hits = search.find(wanted, local, fresh.manifest, folder)
-
-    // This is taken before `with_index` makes its last check, which vouches for it.
-    stamp = stamp_of(file)
-    origin = Origin { place, file: mailbox, name, indexed: fresh.manifest.fingerprint, stamp }
-    (fresh.update, Found { origin, hits })
-  })
-
-  report_update(name, update)
-  found
-}
-
 fn search_mailboxes(text: Str, mailboxes: Mailboxes, options: Search) -> u8 {
   wanted = syntax.parse(text) catch e { return report("can't read the query: {e.reason}") }
   local = zone.local(system.time_zone()) catch e { return report("{e}") }
-  var listed: Selection? = none
+  question = Question { mailboxes, wanted, local }
   if options.save is some(target) {
-    // A name that can't be looked up is reported later, when it's searched or saved.
-    is_mailbox = mailboxes.any(mailbox => is_one_of(target, [mailbox]) catch _ { false })
-    is_there = io.exists(target.path()) catch _ { false }
-    if is_mailbox { return refuse_mailbox(target) }
-    if is_there and not options.replace { return refuse_to_replace(target) }
-    listed = Selection.new(target)
+    list_and_save(question, options, target)
+  } else if options.count is some(unit) {
+    question.count(unit, counts => print_counts(counts, unit))
+  } else {
+    question.list(options.sort, options.limit, rows => print_rows(rows, question.local))
+  }
+}
+
+// Returns the exit code.
+fn list_and_save(question: Question, options: Search, target: cli.File) -> u8 {
+  // A name that can't be looked up is reported later, when it's searched or saved.
+  is_mailbox = question.mailboxes.any(
+    mailbox => io.is_same_file(target.path(), mailbox.path()) catch _ { false }
+  )
+  is_there = io.exists(target.path()) catch _ { false }
+  if is_mailbox { return refuse_mailbox(target) }
+  if is_there and not options.replace { return refuse_to_replace(target) }
+
+  var listed = Selection.new(target)
+  var exit_code = question.list(options.sort, options.limit, rows => {
+    listed.add(rows)
+    print_rows(rows, question.local)
+  })
+
+  if exit_code == 0 {
+    exit_code = save(listed, question.mailboxes, options.replace) catch e { report(e.unquoted()) }
   }
 
-  var exit_code = print_answer(mailboxes, wanted, local, options, edit listed)
-  if listed is some(selection) {
-    if exit_code == 0 {
-      exit_code = save(selection, mailboxes, options.replace) catch e { report(e.unquoted()) }
-    }
-
-    if exit_code == exit_trouble {
-      _ = report("nothing was saved in {name_of(selection.target)}")
-    }
-  }
-
+  if exit_code == exit_trouble { _ = report("nothing was saved in {name_of(target)}") }
   exit_code
 }
 
@@ -145,74 +129,7 @@ fn save(listed: Selection, mailboxes: Mailboxes, may_replace: Bool) -> u8 {
   0
 }
 
-// Adds the messages that it lists to `listed`, unless that's none. Returns the exit code.
-fn print_answer(
-  mailboxes: Mailboxes,
-  wanted: Query,
-  local: zone.Zone,
-  options: Search,
-  edit listed: Selection?,
-) -> u8 {
-  (exit_code, match_count) = if options.count is some(unit) {
-    answer_at_end(mailboxes, wanted, local, (edit rows) => print_counts(rows, unit, local))
-  } else if options.sort is some(order) {
-    answer_at_end(mailboxes, wanted, local, (edit rows) => {
-      listing.sort(edit rows, order)
-      print_rows(listing.within_limit(rows, 0, options.limit), local, edit listed)
-    })
-  } else {
-    list_in_turn(mailboxes, wanted, local, options.limit, edit listed)
-  }
-
-  if exit_code == 0 and match_count == 0 { exit_no_match } else { exit_code }
-}
-
-// Prints each mailbox's results before it searches the next. Returns the exit code, and the number
-// of matches.
-fn list_in_turn(
-  mailboxes: Mailboxes,
-  wanted: Query,
-  local: zone.Zone,
-  limit: Limit?,
-  edit listed: Selection?,
-) -> (u8, Size) {
-  var match_count: Size = 0, place: Size = 0
-  exit_code = for_each_mailbox(mailboxes, mailbox => {
-    found = search_mailbox(mailbox, place, wanted, local)
-    place += 1
-    print_rows(listing.within_limit(found.rows(), match_count, limit), local, edit listed)
-    match_count += found.hits.size
-  })
-
-  (exit_code, match_count)
-}
-
-// Searches all the mailboxes, and then has `answer` print what it makes of their results. Returns
-// the exit code, and the number of matches.
-fn answer_at_end(
-  mailboxes: Mailboxes,
-  wanted: Query,
-  local: zone.Zone,
-  answer: fn(edit List<Row>) fails io.Error,
-) -> (u8, Size) {
-  var searched = List<Found>()
-  var exit_code = for_each_mailbox(mailboxes, mailbox => {
-    searched.push(search_mailbox(mailbox, searched.size, wanted, local))
-  })
-
-  // One may have been rewritten while a later one was being searched.
-  var rows = List<Row>()
-  for found in searched {
-    code = attempt(found.origin.file, () => found.check())
-    if code == 0 { rows.append(found.rows()) } else { exit_code = code }
-  }
-
-  answer(edit rows) catch e { exit_code = report_io(e) }
-  (exit_code, rows.size)
-}
-
-fn print_rows(rows: [Row], local: zone.Zone, edit listed: Selection?) {
-  if edit listed is some(selection) { selection.add(rows) }
+fn print_rows(rows: [Row], local: zone.Zone) {
   for run in rows.chunks(results_per_write) {
     io.write_stdout(
       run.map(row => "{display.result_line(row.origin.name, row.hit, local)}\n").join("")
@@ -220,9 +137,8 @@ fn print_rows(rows: [Row], local: zone.Zone, edit listed: Selection?) {
   }
 }
 
-fn print_counts(rows: [Row], unit: dates.Unit, local: zone.Zone) {
-  days = rows.map(row => dates.day_of(row.hit.entry.summary.date, local))
-  for run in dates.count_by(unit, days).chunks(results_per_write) {
+fn print_counts(counts: [dates.Count], unit: dates.Unit) {
+  for run in counts.chunks(results_per_write) {
     io.write_stdout(run.map(count => "{unit.name_of(count.period)}\t{count.matches}\n").join(""))
   }
 }
