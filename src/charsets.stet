@@ -69,11 +69,8 @@ fn first_charset(part: mime.Part) -> Text? {
 
 // `label` is that of the header's message.
 pub fn header_text(value: [u8], label: Label) -> Text {
-  if needs_mending(value, label) {
-    mime.decode_header_text(mended(value))
-  } else {
-    mime.decode_header_text(value)
-  }
+  sections = sections_if_damaged(value, label) else return mime.decode_header_text(value)
+  mime.decode_header_text(mended(sections))
 }
 
 // `message_label` only counts if the part has no `charset` parameter of its own.
@@ -81,38 +78,37 @@ pub fn file_name(part: mime.Part, message_label: Label) -> Text? {
   label = first_charset(part).map(name => Label.of(name)) else message_label
   var header = List<u8>(), is_mended = false
   for name in ["Content-Disposition", "Content-Type"] {
-    var value = part.headers.get(name) else continue
+    value = part.headers.get(name) else continue
 
     // A name in RFC 2231's sections can have one character in two of them.
     if value.lower_ascii().contains("name*") { return part.headers.file_name() }
-    if needs_mending(value, label) {
-      value = mended(value)
-      is_mended = true
-    }
-
-    header.extend(concat([name, ": ", value, "\n"]))
+    better = sections_if_damaged(value, label).map(sections => mended(sections))
+    if better is not none { is_mended = true }
+    header.extend(concat([name, ": ", better else value, "\n"]))
   }
 
   if is_mended { mime.Headers.parse(header).file_name() } else { part.headers.file_name() }
 }
 
-// Whether a header's value is damaged UTF-8, which the library would take for Windows-1252.
-fn needs_mending(value: [u8], label: Label) -> Bool {
-  if label is :other or (value.is_ascii() and not value.contains("=?")) { return false }
-  is_damaged_utf8(guessed_bytes(value))
+// Decides whether a header's value has to be mended. It returns none unless the value is damaged
+// UTF-8, which the library would take for Windows-1252.
+fn sections_if_damaged(value: [u8], label: Label) -> List<Section>? {
+  if label is :other or (value.is_ascii() and not value.contains("=?")) { return none }
+  sections = sections_of(value)
+  if is_damaged_utf8(guessed_bytes(sections)) { sections } else { none }
 }
 
 // Returns the bytes of a header's value whose charset has to be guessed. The encoded words among
 // them are put together, since a character can be split between two.
-fn guessed_bytes(value: [u8]) -> List<u8> {
+fn guessed_bytes(sections: [Section]) -> List<u8> {
   var unencoded = List<u8>(), decoded = List<u8>()
-  for section in sections_of(value) {
+  for section in sections {
     match section {
       :unencoded(bytes) => {
         unencoded.extend(bytes)
         unencoded.push('?')
       }
-      :encoded(word) => if word.is_guessed() { word.decode(edit decoded) }
+      :encoded(word) => if word.is_guessed { word.decode(edit decoded) }
     }
   }
 
@@ -120,16 +116,20 @@ fn guessed_bytes(value: [u8]) -> List<u8> {
 }
 
 // Returns a header's value in a form that makes the library read those bytes as UTF-8.
-fn mended(value: [u8]) -> List<u8> {
-  sections = sections_of(value).map(section => match section {
-    :unencoded(bytes) => bytes.utf8_lossy().into_bytes()
-    :encoded(word) => {
-      charset = if word.is_guessed() { "utf-8".bytes } else { word.charset }
-      concat([charset, "?", word.letter, "?", word.text])
+fn mended(sections: [Section]) -> List<u8> {
+  var rewritten = List<u8>()
+  for i, section in sections {
+    if i > 0 { rewritten.push('?') }
+    match section {
+      :unencoded(bytes) => rewritten.extend(bytes.utf8_lossy())
+      :encoded(word) => {
+        charset = if word.is_guessed { "utf-8".bytes } else { word.charset }
+        rewritten.extend(concat([charset, "?", word.letter, "?", word.text]))
+      }
     }
-  })
+  }
 
-  sections.join("?")
+  rewritten
 }
 
 // A header's value is a list of these, with a question mark between each and the next.
@@ -151,7 +151,13 @@ fn sections_of(value: [u8]) -> List<Section> {
 }
 
 // The inside of an encoded word, which is `us-ascii?Q?text` in =?us-ascii?Q?text?=.
-data EncodedWord { charset: [u8], letter: [u8], encoding: mime.Encoding, text: [u8] }
+data EncodedWord {
+  charset: [u8],
+  is_guessed: Bool,
+  letter: [u8],
+  encoding: mime.Encoding,
+  text: [u8],
+}
 
 // Reads the inside of an encoded word, and returns it with what comes after its last question mark.
 fn cut_encoded_word(bytes: [u8]) -> (EncodedWord, [u8])? {
@@ -159,7 +165,8 @@ fn cut_encoded_word(bytes: [u8]) -> (EncodedWord, [u8])? {
   (letter, some(after_letter)) = after_charset.cut('?') else return none
   (text, some(rest)) = after_letter.cut('?') else return none
   if not rest.starts_with("=") { return none }
-  (EncodedWord { charset, letter, encoding: try encoding_for(letter), text }, rest)
+  encoding = try encoding_for(letter)
+  (EncodedWord { charset, is_guessed: Label.of(charset) is :unnamed, letter, encoding, text }, rest)
 }
 
 fn encoding_for(letter: [u8]) -> mime.Encoding? {
@@ -169,8 +176,6 @@ fn encoding_for(letter: [u8]) -> mime.Encoding? {
     else => none
   }
 }
-
-fn EncodedWord.is_guessed(self) -> Bool { Label.of(@charset) is :unnamed }
 
 fn EncodedWord.decode(self, edit bytes: List<u8>) {
   var decoder = mime.Decoder.new(@encoding)
